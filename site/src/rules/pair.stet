@@ -1,0 +1,26 @@
+// Two words that a row of bells can ring.
+import ./bell { Bell, Zone }
+
+pub data Pair { middle: Text, edge: Text }
+
+pub fn Pair.word(self, zone: Zone) -> Str {
+  match zone {
+    :middle => @middle
+    :edge => @edge
+  }
+}
+
+// What the same row rings once every bell is turned.
+pub fn Pair.turned(self) -> Pair { Pair { middle: @edge, edge: @middle } }
+
+// A pair is the same discovery whichever word is in the middle.
+pub fn Pair.is_same_as(self, other: Pair) -> Bool { self == other or self == other.turned() }
+
+// The bells that ring this pair, in their order along the row.
+pub fn Pair.bells(self) -> List<Bell> {
+  require @middle.size == @edge.size
+  claim result.size == @middle.size
+  claim every i, made in result { made.bears(@middle[i], @edge[i]) }
+
+  List.filled_by(@middle.size, i => bell.cast(@middle[i], @edge[i]))
+}
