@@ -14,6 +14,8 @@ pub type Rack {
   pub readonly bells: List<Bell>,
 }
 
+pub fn Rack.ids(self) -> List<Int> { List.filled_by(@bells.size, id => id) }
+
 // Casts a bell for each position in the two words, and jumbles them.
 pub fn cast(answer: Pair, edit rng: Rng) -> Rack {
   claim if succeeds {

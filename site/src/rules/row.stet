@@ -1,0 +1,132 @@
+// How the player has hung a rack's bells, and what they spell.
+import ./bell { Bell, Zone }
+import ./pair { Pair }
+import ./rack { Rack }
+import ./words
+
+pub type Row {
+  pub readonly rack: Rack,
+  // Which of the rack's bells is on each hook. The rest are on the mat.
+  pub readonly hooks: List<Int?>,
+  // For each of the rack's bells, whether its letters have changed notes.
+  pub readonly turns: List<Bool>,
+}
+  claim @hooks.size == @rack.hook_count and @turns.size == @rack.bells.size
+  claim every held in @hooks {
+    if held is some(id) { 0 <= id < @rack.bells.size }
+  }
+  // No bell is on two hooks.
+  claim every later in 0..@hooks.size {
+    every earlier in 0..later { @hooks[later] is none or @hooks[earlier] != @hooks[later] }
+  }
+
+pub fn Row.new(take rack: Rack) -> Row {
+  claim result.rack == rack and result.hooks.all(held => held is none)
+
+  hooks = List<Int?>.filled(rack.hook_count, none)
+  turns = List.filled(rack.bells.size, false)
+  Row { rack, hooks, turns }
+}
+
+// The bell as the player has turned it.
+pub fn Row.bell(self, id: Int) -> Bell {
+  require 0 <= id < @rack.bells.size
+  claim @rack.bells[id].bears(result.middle, result.edge)
+
+  if @turns[id] { @rack.bells[id].turned() } else { @rack.bells[id] }
+}
+
+pub fn Row.hook_of(self, id: Int) -> Int? { @hooks.find(some(id)) }
+
+pub fn Row.on_mat(self) -> List<Int> { @rack.ids().filter(id => @hook_of(id) is none) }
+
+pub fn Row.is_full(self) -> Bool { @hooks.all(held => held is not none) }
+
+// A bell that's in the way changes places with this one, whether that was on a hook or the mat.
+pub fn Row.hang(edit self, id: Int, hook: Int) {
+  require 0 <= id < @rack.bells.size, 0 <= hook < @hooks.size
+  claim @hooks[hook] == id
+  claim every other, was in old @hooks {
+    if other != hook {
+      @hooks[other] == if was == id { old @hooks[hook] } else { was }
+    }
+  }
+
+  claim @rack == old @rack and @turns == old @turns
+
+  if @hook_of(id) is some(from) { @hooks.swap(from, hook) } else { @hooks[hook] = id }
+}
+
+pub fn Row.take_down(edit self, id: Int) {
+  claim every hook, was in old @hooks {
+    @hooks[hook] == if was == id { none } else { was }
+  }
+
+  claim @rack == old @rack and @turns == old @turns
+
+  if @hook_of(id) is some(hook) { @hooks[hook] = none }
+}
+
+pub fn Row.turn(edit self, id: Int) {
+  require 0 <= id < @rack.bells.size
+  claim @bell(id) == (old self).bell(id).turned()
+  claim every other, was in old @turns {
+    if other != id { @turns[other] == was }
+  }
+
+  claim @rack == old @rack and @hooks == old @hooks
+
+  @turns[id] = not @turns[id]
+}
+
+// The letter that each hook gives when it's struck in this zone, or none for an empty hook.
+pub fn Row.reading(self, zone: Zone) -> List<u8?> {
+  claim result.size == @hooks.size
+  claim every hook, held in @hooks {
+    result[hook] == if held is some(id) { some(@bell(id).letter(zone)) } else { none }
+  }
+
+  @hooks.map(held => held.map(id => @bell(id).letter(zone)))
+}
+
+// The listed word that the row spells in this zone.
+pub fn Row.word(self, zone: Zone) -> Text? {
+  letters = @reading(zone)
+  words.of_length(@rack.hook_count).first_where(word => spells(letters, word))
+}
+
+fn spells(letters: [u8?], word: Str) -> Bool {
+  if word.size != letters.size { return false }
+  for i, letter in letters {
+    if letter != word[i] { return false }
+  }
+
+  true
+}
+
+// The puzzle's rule: each hook has a bell, which gives one of its two letters to each word, at
+// that hook's position.
+pub spec fn Row.rings(self, middle: Str, edge: Str) -> Bool {
+  middle.size == @hooks.size and edge.size == @hooks.size and every hook, held in @hooks {
+    held is some(id) and @bell(id) == Bell { middle: middle[hook], edge: edge[hook] }
+  }
+}
+
+// The two words that the row rings, if it's solved.
+pub fn Row.solution(self) -> Pair? {
+  spec listed = words.of_length(@rack.hook_count)
+
+  // Only listed words are accepted, and only those that the bells really ring.
+  claim if result is some(found) {
+    listed.has(found.middle) and listed.has(found.edge) and @rings(found.middle, found.edge)
+  }
+
+  // Every valid pair is accepted, whatever the rack was cast from.
+  claim every middle in listed {
+    every edge in listed {
+      if @rings(middle, edge) { result == Pair { middle, edge } }
+    }
+  }
+
+  Pair { middle: try @word(:middle), edge: try @word(:edge) }
+}
