@@ -24,3 +24,14 @@ pub fn Pair.bells(self) -> List<Bell> {
 
   List.filled_by(@middle.size, i => bell.cast(@middle[i], @edge[i]))
 }
+
+pub fn Pair.has_place_for(self, offered: Bell) -> Bool {
+  require @middle.size == @edge.size
+  claim result == any i in 0..@middle.size { offered.bears(@middle[i], @edge[i]) }
+
+  for i in 0..@middle.size {
+    if offered.bears(@middle[i], @edge[i]) { return true }
+  }
+
+  false
+}

@@ -2,6 +2,7 @@
 import random { Rng }
 import ./bell { Bell }
 import ./pair { Pair }
+import ./search
 import ./words { Length }
 
 pub type Refusal = wrong_length | different_lengths | same_word | unlisted(word: Text)
@@ -12,6 +13,22 @@ pub type Rack {
   pub readonly hook_count: Length,
   // Other modules know a bell by its position here.
   pub readonly bells: List<Bell>,
+  // The bell that doesn't belong, if there's one.
+  pub readonly decoy: Int? = none,
+}
+  // The decoy has no place in any pair of words that the bells could ring.
+  claim if @decoy is some(id) {
+    0 <= id < @bells.size and has_no_place(@bells[id], @bells, words.of_length(@hook_count))
+  }
+
+pub spec fn has_no_place(decoy: Bell, bells: [Bell], listed: [Text]) -> Bool {
+  every middle in listed {
+    every edge in listed {
+      if search.is_candidate(bells, middle, edge) {
+        every i in 0..middle.size { not decoy.bears(middle[i], edge[i]) }
+      }
+    }
+  }
 }
 
 pub fn Rack.ids(self) -> List<Int> { List.filled_by(@bells.size, id => id) }
@@ -36,4 +53,45 @@ pub fn cast(answer: Pair, edit rng: Rng) -> Rack {
   // Nobody wants a puzzle that's already in order.
   if bells == answer.bells() { bells.swap(0, 1) }
   Rack { answer, hook_count, bells }
+}
+
+// Puts one more bell among the others, unless that might make another pair of words.
+pub fn Rack.offer_decoy(edit self, decoy: Bell, at: Int) -> Bool {
+  require @decoy is none, 0 <= at <= @bells.size
+  spec before = old @bells
+  claim if result {
+    @decoy == at and @bells == before[..at] + [decoy] + before[at..]
+  }
+
+  claim if not result { identical(self, old self) }
+  claim @answer == old @answer and @hook_count == old @hook_count
+
+  var bells = @bells
+  bells.insert(at, decoy)
+  candidates = search.candidates(bells, words.of_length(@hook_count))
+  if candidates.any(pair => pair.has_place_for(decoy)) { return false }
+  @bells = bells
+  @decoy = at
+  true
+}
+
+const common_letters = "aeioustrnldhmpcbgw"
+
+// Adds the first decoy that passes the check. If none does, the rack is left as it is.
+pub fn Rack.add_decoy(edit self, edit rng: Rng) {
+  require @decoy is none
+
+  // A decoy is more tempting if it can take a real bell's place in one of the two words.
+  var offers = List<Bell>()
+  for real in (@answer.middle + @answer.edge).bytes {
+    for other in common_letters.bytes {
+      if other != real { offers.push(bell.cast(real, other)) }
+    }
+  }
+
+  rng.shuffle(edit offers)
+  at = rng.below(@bells.size + 1)
+  for offer in offers {
+    if @offer_decoy(offer, at) { return }
+  }
 }

@@ -1,4 +1,4 @@
-import ./helpers { rack_of }
+import ./helpers { pairs_by_trial, rack_of, rack_with_decoy, some_pair }
 
 fn faces(rack: Rack) -> List<Text> { rack.bells.map(it => "{Char(it.middle)}{Char(it.edge)}") }
 
@@ -18,3 +18,31 @@ expect rack_of("cat", "bird") fails :different_lengths
 expect rack_of("bell", "bell") fails :same_word
 expect rack_of("blel", "gong") fails :unlisted("blel")
 expect rack_of("bell", "gnog") fails :unlisted("gnog")
+
+test "a decoy that would make another pair is refused" {
+  // With a bell that bears B and T, these would also ring CAB and DOT.
+  var rack = rack_of("cat", "dog")
+  expect not rack.offer_decoy(Bell { middle: 'b', edge: 't' }, 0)
+  expect rack.decoy is none and rack.bells.size == 3
+  expect rack.offer_decoy(Bell { middle: 'q', edge: 'x' }, 1)
+  expect rack.decoy == 1 and faces(rack)[1] == "qx" and rack.bells.size == 4
+}
+
+test "so is a twin of a real bell, which could be hung in its place" {
+  var rack = rack_of("cat", "dog")
+  expect not rack.offer_decoy(Bell { middle: 'o', edge: 'a' }, 0)
+}
+
+test "trying every way to hang the bells finds the same pairs with the decoy as without it" (
+  is_long: Bool,
+  first: u16,
+  gap: u16,
+  seed: u8,
+) {
+  answer = some_pair(if is_long { 4 } else { 3 }, first, gap)
+  plain = rack_of(answer.middle, answer.edge, seed)
+  tricky = rack_with_decoy(answer.middle, answer.edge, seed)
+  expect tricky.bells.size == plain.bells.size + 1
+  expect pairs_by_trial(tricky.bells, tricky.hook_count)
+    == pairs_by_trial(plain.bells, plain.hook_count)
+}

@@ -128,5 +128,8 @@ pub fn Row.solution(self) -> Pair? {
     }
   }
 
+  // The decoy makes no pair: a row that's solved would be just as solved without it in the rack.
+  claim if result is not none and @rack.decoy is some(decoy) { @hook_of(decoy) is none }
+
   Pair { middle: try @word(:middle), edge: try @word(:edge) }
 }
