@@ -33,6 +33,22 @@ pub spec fn has_no_place(decoy: Bell, bells: [Bell], listed: [Text]) -> Bool {
 
 pub fn Rack.ids(self) -> List<Int> { List.filled_by(@bells.size, id => id) }
 
+// Every pair that the bells can ring, each one way round only.
+pub fn Rack.pairs(self) -> List<Pair> {
+  search.candidates(@bells, words.of_length(@hook_count))
+    .filter(pair => pair.middle < pair.edge and @has_bells_for(pair))
+}
+
+fn Rack.has_bells_for(self, pair: Pair) -> Bool {
+  var unused = @bells
+  for needed in pair.bells() {
+    at = unused.find_where(it => it.bears(needed.middle, needed.edge)) else return false
+    unused.remove(at)
+  }
+
+  true
+}
+
 // Casts a bell for each position in the two words, and jumbles them.
 pub fn cast(answer: Pair, edit rng: Rng) -> Rack {
   claim if succeeds {

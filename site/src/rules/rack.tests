@@ -46,3 +46,25 @@ test "trying every way to hang the bells finds the same pairs with the decoy as 
   expect pairs_by_trial(tricky.bells, tricky.hook_count)
     == pairs_by_trial(plain.bells, plain.hook_count)
 }
+
+fn listing(rack: Rack) -> List<Text> { rack.pairs().map(it => "{it.middle} {it.edge}").sorted() }
+
+test "a rack knows the pairs that it wasn't cast from" {
+  expect listing(rack_of("warm", "cold")) == ["calm word", "cold warm"]
+}
+
+test "a pair that needs one bell twice isn't among them" {
+  // The bell with D and T is at both ends of DID and TAT.
+  expect listing(rack_of("dig", "tan")).has("dig tan")
+  expect not listing(rack_of("dig", "tan")).has("did tat")
+}
+
+test "they're the pairs that trying every way to hang the bells finds" (
+  is_long: Bool,
+  first: u16,
+  gap: u16,
+) {
+  answer = some_pair(if is_long { 4 } else { 3 }, first, gap)
+  rack = rack_with_decoy(answer.middle, answer.edge)
+  expect listing(rack) == pairs_by_trial(rack.bells, rack.hook_count)
+}
