@@ -46,7 +46,7 @@ pub const all = numbered()
 fn numbered() -> List<Level> {
   var levels = List<Level>()
   for index, (hall, middle, edge, clue) in racks {
-    puzzle = Puzzle { answer: Pair { middle, edge }, clue, has_decoy: hall.has_decoys }
+    puzzle = Puzzle(Pair { middle, edge }, clue, hall.has_decoys)
     levels.push(Level { number: index + 1, hall, puzzle })
   }
 

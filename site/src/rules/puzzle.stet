@@ -1,22 +1,23 @@
-// What it takes to set a rack: two words, a clue, and whether to add a decoy.
+// A rack, with the clue that goes above it.
 import random
 import ./pair { Pair }
 import ./rack { Rack }
 
-pub data Puzzle { answer: Pair, clue: Text = "", has_decoy: Bool = false }
+pub data Puzzle { rack: Rack, clue: Text }
+
+// The jumble and the decoy come from the words, so everyone gets the same rack, every time.
+pub fn Puzzle.new(answer: Pair, clue: Str, wants_decoy: Bool) -> Puzzle {
+  var seed: u64 = 0
+  for byte in (answer.middle + answer.edge).bytes { seed = seed *% 31 +% u64(byte) }
+
+  var rng = random.new(seed)
+  var made = rack.cast(answer, edit rng)
+  if wants_decoy { made.add_decoy(edit rng) }
+  Puzzle { rack: made, clue }
+}
 
 // Two puzzles that have the same name have the same bells.
 pub fn Puzzle.name(self) -> Text {
-  "{@answer.middle}-{@answer.edge}{if @has_decoy { "-decoy" } else { "" }}"
-}
-
-// The jumble and the decoy come from the name, so everyone gets the same rack, every time.
-pub fn Puzzle.rack(self) -> Rack {
-  var seed: u64 = 0
-  for byte in @name().bytes { seed = seed *% 31 +% u64(byte) }
-
-  var rng = random.new(seed)
-  var made = rack.cast(@answer, edit rng)
-  if @has_decoy { made.add_decoy(edit rng) }
-  made
+  ending = if @rack.decoy is none { "" } else { "-decoy" }
+  "{@rack.answer.middle}-{@rack.answer.edge}{ending}"
 }

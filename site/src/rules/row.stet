@@ -40,6 +40,8 @@ pub fn Row.hook_of(self, id: Int) -> Int? { @hooks.find(some(id)) }
 
 pub fn Row.on_mat(self) -> List<Int> { @rack.ids().filter(id => @hook_of(id) is none) }
 
+pub fn Row.is_empty(self) -> Bool { @hooks.all(held => held is none) }
+
 pub fn Row.is_full(self) -> Bool { @hooks.all(held => held is not none) }
 
 // A bell that's in the way changes places with this one, whether that was on a hook or the mat.

@@ -1,0 +1,36 @@
+// The state of one rack while it's being played, and the player's moves.
+import ./rules/puzzle { Puzzle }
+import ./rules/row { Row }
+
+pub helper game(puzzle: Puzzle) {
+  pub var row = Row(puzzle.rack)
+  var chosen_hook: Int? = none
+
+  pub live solution = @row.solution()
+
+  // Where the next bell goes, unless every hook is taken.
+  pub live next_hook = if @chosen_hook is some(hook) and @row.hooks[hook] is none {
+    some(hook)
+  } else {
+    @row.hooks.find(none)
+  }
+
+  pub fn choose_hook(hook: Int) { @chosen_hook = hook }
+
+  // A bell on the mat goes up, and one that's already up is turned.
+  pub fn tap(id: Int) {
+    if @row.hook_of(id) is not none {
+      @row.turn(id)
+    } else if @next_hook is some(hook) {
+      @row.hang(id, hook)
+      @chosen_hook = none
+    }
+  }
+
+  pub fn take_down(id: Int) { @row.take_down(id) }
+
+  pub fn clear() {
+    for id in @row.rack.ids() { @row.take_down(id) }
+    @chosen_hook = none
+  }
+}

@@ -1,0 +1,30 @@
+// One rack: its clue, its stage and its buttons.
+import icons { Icon }
+import ../game { game }
+import ../rules/puzzle { Puzzle }
+import ./stage { Stage }
+import ./wording
+
+pub view Board(puzzle: Puzzle, heading: Str) {
+  live play = game(puzzle)
+
+  <main>
+    <hgroup>
+      <p class="heading">{heading}</p>
+      <h2>{puzzle.clue}</h2>
+    </hgroup>
+    <Stage play={@play}/>
+    <footer>
+      <div role="status">
+        <p class="status-line">{wording.status(@play.row)}</p>
+        <p class="advice">{wording.advice(@play.row)}</p>
+      </div>
+      <div class="row">
+        <button disabled={@play.row.is_empty()} on.click={@play.clear()}>
+          <Icon name={icons.rotate_ccw}/>
+          "Clear"
+        </button>
+      </div>
+    </footer>
+  </main>
+}

@@ -1,0 +1,35 @@
+// The sentences that tell the player how things stand.
+import ../rules/bell { Bell, Zone }
+import ../rules/row { Row }
+
+pub fn capital(letter: u8) -> Text { "{Char(letter)}".upper_ascii() }
+
+pub fn bell_name(bell: Bell) -> Text { "{capital(bell.middle)} and {capital(bell.edge)}" }
+
+// What a screen reader calls a bell.
+pub fn bell_label(row: Row, id: Int) -> Text {
+  bell = row.bell(id)
+  hook = row.hook_of(id) else return "Hang {bell_name(bell)}"
+  "Turn {bell_name(bell)} on hook {hook + 1}"
+}
+
+fn spelling(row: Row, zone: Zone) -> Text {
+  row.reading(zone).filter_map(letter => letter.map(capital)).join("")
+}
+
+pub fn status(row: Row) -> Text {
+  if not row.is_full() { return "Spell one word in gold, and another in jade." }
+
+  (middle, edge) = (spelling(row, :middle), spelling(row, :edge))
+  match (row.word(:middle), row.word(:edge)) {
+    (some(_), some(_)) => "{middle} and {edge} ring true."
+    (some(_), none) => "{middle} is a word, but {edge} isn't in the list."
+    (none, some(_)) => "{edge} is a word, but {middle} isn't in the list."
+    (none, none) => "Neither {middle} nor {edge} is in the word list."
+  }
+}
+
+pub fn advice(row: Row) -> Text {
+  if row.is_empty() { return "Tap a bell to hang it, or drag it to any hook." }
+  "Tap a hanging bell to swap its letters, or drag it to move it."
+}
