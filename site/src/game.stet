@@ -22,9 +22,13 @@ pub helper game(puzzle: Puzzle) {
     if @row.hook_of(id) is not none {
       @row.turn(id)
     } else if @next_hook is some(hook) {
-      @row.hang(id, hook)
-      @chosen_hook = none
+      hang(id, hook)
     }
+  }
+
+  pub fn hang(id: Int, hook: Int) {
+    @row.hang(id, hook)
+    @chosen_hook = none
   }
 
   pub fn take_down(id: Int) { @row.take_down(id) }

@@ -48,6 +48,7 @@
 
 .hooks { display: flex }
 .hook { position: relative; width: var(--slot); height: calc(var(--slot) * 1.55) }
+.target { background: radial-gradient(closest-side, #f3cd7966, #0000) }
 
 .vacancy {
   display: block;
@@ -119,12 +120,15 @@
   padding: 0;
   scale: 0.8;
   transform-origin: top;
+  cursor: grab;
+  touch-action: none;
   background: none;
   filter: drop-shadow(0 5px 5px #0009);
   transition: top var(--glide), left var(--glide), scale var(--glide), translate var(--glide), filter 200ms;
 }
 
 .bell.hung { top: calc(var(--beam) - var(--slot) * 0.02); scale: 1 }
+.bell.carried { z-index: 4; cursor: grabbing; transition: none }
 
 /* On a phone, a long line of bells would be too small to read, so the mat has two. */
 @container (max-width: 560px) {

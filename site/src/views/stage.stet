@@ -3,10 +3,13 @@ import icons { Icon }
 import ../game { game }
 import ../rules/bell { Zone }
 import ./bell_art
+import ./carrying { carry }
 import ./readings { Reading }
 import ./wording
 
 pub view Stage(play: game) {
+  live hand = carry(play)
+
   <div
     class="stage"
     class.crowded={play.row.rack.bells.size > 4}
@@ -17,19 +20,21 @@ pub view Stage(play: game) {
     <div class="frame">
       <div class="beam"></div>
       <div class="hooks">
-        for hook, held in play.row.hooks key hook { <Hook play={play} hook={hook} held={held}/> }
+        for hook, held in play.row.hooks key hook {
+          <Hook play={play} hook={hook} held={held} is_target={@hand.landing == :hook(hook)}/>
+        }
       </div>
     </div>
     <div class="plinth">
       for zone in Zone.all { <Reading play={play} zone={zone}/> }
     </div>
     <div class="mat"></div>
-    for id in play.row.rack.ids() { <Bell play={play} id={id}/> }
+    for id in play.row.rack.ids() { <Bell play={play} hand={@hand} id={id}/> }
   </div>
 }
 
-view Hook(play: game, hook: Int, held: Int?) {
-  <div class="hook">
+view Hook(play: game, hook: Int, held: Int?, is_target: Bool) {
+  <div class="hook" class.target={is_target}>
     if held is some(id) {
       <button
         class="plain release"
@@ -52,8 +57,9 @@ view Hook(play: game, hook: Int, held: Int?) {
 }
 
 // A bell is the same element wherever it is, so it glides from place to place and keeps the focus.
-view Bell(play: game, id: Int) {
+view Bell(play: game, hand: carry, id: Int) {
   live hook = play.row.hook_of(id)
+  live is_carried = hand.bell == id
   live place = match @hook {
     some(at) => from_center(at, play.row.hooks.size)
     none => from_center(id, play.row.rack.bells.size)
@@ -64,11 +70,14 @@ view Bell(play: game, id: Int) {
   <button
     class="plain bell"
     class.hung={@hook is not none}
+    class.carried={@is_carried}
+    style.translate={if @is_carried { "{hand.offset.x}px {hand.offset.y}px" }}
     style.--place={@place}
     style.--line={@folded.0}
     style.--place-in-line={@folded.1}
     style.--rank={id}
     aria-label={wording.bell_label(play.row, id)}
+    on.pointerdown={hand.press(id, event)}
     on.click={play.tap(id)}
   >
     <bell_art.Picture bell={play.row.rack.bells[id]} is_turned={play.row.turns[id]}/>
