@@ -1,7 +1,8 @@
 import test_tabs { css, open_tab }
-import ./helpers { advice, readings, spell, status }
+import ./helpers { QuietSpeaker, advice, readings, spell, status }
+import ./sound/speaker { Speaker }
 
-with test_tabs
+with test_tabs, Speaker = QuietSpeaker {}
 
 test "the first rack opens with its bells on the mat" {
   tab = open_tab("/")
@@ -16,10 +17,10 @@ test "the first rack opens with its bells on the mat" {
 test "a tap hangs a bell, and another swaps its letters, on the bell and in the readings" {
   tab = open_tab("/")
   tab.click("Hang C and D")
-  expect readings(tab) == "C·· D··" and tab.texts(css(".hung .at-middle")) == ["C"]
+  expect readings(tab) == "C·· D··" and tab.texts(css(".hung .letter.at-middle")) == ["C"]
   tab.click("Turn C and D on hook 1")
-  expect readings(tab) == "D·· C··" and tab.texts(css(".hung .at-middle")) == ["D"]
-  expect tab.texts(css(".hung .at-edge")) == ["C"]
+  expect readings(tab) == "D·· C··" and tab.texts(css(".hung .letter.at-middle")) == ["D"]
+  expect tab.texts(css(".hung .letter.at-edge")) == ["C"]
 }
 
 test "a bell goes to the hook that was chosen, and the one after it to the first that's free" {

@@ -1,8 +1,10 @@
 // The state of one rack while it's being played, and the player's moves.
+import ./chime { chime }
+import ./rules/bell { Zone }
 import ./rules/puzzle { Puzzle }
 import ./rules/row { Row }
 
-pub helper game(puzzle: Puzzle) {
+pub helper game(puzzle: Puzzle, bells: chime) {
   pub var row = Row(puzzle.rack)
   var chosen_hook: Int? = none
 
@@ -20,16 +22,26 @@ pub helper game(puzzle: Puzzle) {
   // A bell on the mat goes up, and one that's already up is turned.
   pub fn tap(id: Int) {
     if @row.hook_of(id) is not none {
-      @row.turn(id)
+      turn(id)
     } else if @next_hook is some(hook) {
       hang(id, hook)
+    } else {
+      strike(id, :middle)
     }
   }
 
   pub fn hang(id: Int, hook: Int) {
     @row.hang(id, hook)
     @chosen_hook = none
+    strike(id, :middle)
   }
+
+  pub fn turn(id: Int) {
+    @row.turn(id)
+    strike(id, :edge)
+  }
+
+  pub fn strike(id: Int, zone: Zone) { bells.strike(@row, id, zone) }
 
   pub fn take_down(id: Int) { @row.take_down(id) }
 

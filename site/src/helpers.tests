@@ -1,5 +1,16 @@
 // What the page's tests share.
 import test_tabs { BrowserTab, css, role }
+import ./sound/speaker { Speaker }
+import ./sound/tuning { Note }
+
+pub data QuietSpeaker {}
+
+pub QuietSpeaker is Speaker {
+  fn play(self, _note: Note, _pan: F64) {}
+}
+
+// The pitch of each note that has been played, in semitones above the tonic.
+pub fn pitches() -> List<Int> { Speaker.play.calls.map(call => call.args.note.pitch) }
 
 // Both readings as they show, such as "CA· DO·".
 pub fn readings(tab: BrowserTab) -> Text {
@@ -10,15 +21,16 @@ pub fn status(tab: BrowserTab) -> Text { tab.texts(css(".status-line")).join(" "
 
 pub fn advice(tab: BrowserTab) -> Text { tab.texts(css(".advice")).join(" ") }
 
-// Fills the next hooks by tapping bells, so that they give these capital letters.
+// Fills the next hooks so that they give these capital letters. It presses the bells by the
+// keyboard, since a pointer on a bell moves a test to Chromium, which is much slower.
 pub fn spell(tab: BrowserTab, middle: Str, edge: Str) {
   for i in 0..middle.size {
     (one, other) = (Char(middle[i]), Char(edge[i]))
     if tab.count(role(:button, "Hang {one} and {other}")) > 0 {
-      tab.click("Hang {one} and {other}")
+      tab.press_in("Hang {one} and {other}", "enter")
     } else {
-      tab.click("Hang {other} and {one}")
-      tab.click(css(".bell[aria-label^='Turn {other} and {one}']"))
+      tab.press_in("Hang {other} and {one}", "enter")
+      tab.press_in(css(".bell[aria-label^='Turn {other} and {one}']"), "enter")
     }
   }
 }

@@ -20,3 +20,35 @@
 
 .at-middle { transform: translate(50px, 100px) }
 .at-edge { transform: translate(81px, 125px) scale(0.82) }
+
+.ripples circle {
+  fill: var(--tone);
+  fill-opacity: 0.25;
+  stroke: var(--tone);
+  opacity: 0;
+  pointer-events: none;
+  animation: ripple 1.1s ease-out;
+}
+
+.ripples circle + circle { fill: none; animation-delay: 140ms }
+
+@keyframes ripple {
+  from { opacity: 0.95; stroke-width: 3 }
+  to { scale: 4; stroke-width: 0.2 }
+}
+
+.swing-left, .swing-right { transform-origin: 50% 2% }
+.swing-left { animation: swing-left 1.3s ease-in-out }
+.swing-right { animation: swing-right 1.3s ease-in-out }
+
+@keyframes swing-left {
+  12% { rotate: 2.6deg }
+  42% { rotate: -1.5deg }
+  72% { rotate: 0.6deg }
+}
+
+@keyframes swing-right {
+  12% { rotate: -2.6deg }
+  42% { rotate: 1.5deg }
+  72% { rotate: -0.6deg }
+}

@@ -1,5 +1,6 @@
 // The drawing of a bell, after the yongzhong of the Zhou dynasty: a long shank, rows of bosses, and
 // an arched mouth.
+import ../chime { Blow }
 import ../rules/bell { Bell, Zone }
 import ./wording { capital }
 
@@ -30,9 +31,21 @@ pub view Bronze() {
 
 // `bell` is as it was cast. Each letter keeps its element, so that it slides when the bell is
 // turned.
-pub view Picture(bell: Bell, is_turned: Bool) {
-  <svg class="picture" viewBox="0 0 100 150" aria-hidden="true">
+pub view Picture(bell: Bell, is_turned: Bool, blows: [Blow]) {
+  // A CSS animation starts over only if its name changes, so blows take two swings in turn.
+  live swing = blows.last().map(blow => blow.count % 2)
+
+  <svg
+    class="picture"
+    class.swing-left={@swing == 0}
+    class.swing-right={@swing == 1}
+    viewBox="0 0 100 150"
+    aria-hidden="true"
+  >
     <Casting/>
+    for blow in blows {
+      <g class="ripples {blow.zone.name} at-{blow.zone.name}"><circle r="20"/><circle r="20"/></g>
+    }
     <circle class="spot middle" cx="50" cy="100" r="20"/>
     <circle class="spot edge" cx="81" cy="125" r="16"/>
     <Letter letter={bell.middle} zone={if is_turned { :edge } else { :middle }}/>

@@ -1,19 +1,21 @@
 // One rack: its clue, its stage and its buttons.
 import icons { Icon }
+import ../chime { chime }
 import ../game { game }
 import ../rules/puzzle { Puzzle }
 import ./stage { Stage }
 import ./wording
 
 pub view Board(puzzle: Puzzle, heading: Str) {
-  live play = game(puzzle)
+  live bells = chime(puzzle.rack.bells.size)
+  live play = game(puzzle, @bells)
 
   <main>
     <hgroup>
       <p class="heading">{heading}</p>
       <h2>{puzzle.clue}</h2>
     </hgroup>
-    <Stage play={@play}/>
+    <Stage play={@play} bells={@bells}/>
     <footer>
       <div role="status">
         <p class="status-line">{wording.status(@play.row)}</p>

@@ -15,7 +15,9 @@
   width: calc(var(--slot) - 8px);
   height: 40px;
   margin-inline: 4px;
+  padding: 0;
   border-radius: 6px;
+  color: inherit;
   font: 700 1.6rem / 1 var(--font-heading);
   background: color-mix(in srgb, var(--tone) 9%, transparent);
   transition: background 250ms, color 250ms;

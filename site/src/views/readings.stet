@@ -16,7 +16,14 @@ pub view Reading(play: game, zone: Zone) {
     <span class="name">{zone.label}</span>
     <div class="tiles">
       for hook, letter in play.row.reading(zone) key hook {
-        <span class="tile">{letter.map(capital) else "·"}</span>
+        <button
+          class="plain tile"
+          title="Strike the {zone.name} of the bell on hook {hook + 1}"
+          disabled={letter is none}
+          on.click={if play.row.hooks[hook] is some(id) { play.strike(id, zone) }}
+        >
+          {letter.map(capital) else "·"}
+        </button>
       }
     </div>
     <span class="verdict">

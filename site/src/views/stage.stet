@@ -1,5 +1,6 @@
 // The frame, the two readings below it, the mat, and the bells that move between them.
 import icons { Icon }
+import ../chime { Blow, chime }
 import ../game { game }
 import ../rules/bell { Zone }
 import ./bell_art
@@ -7,7 +8,7 @@ import ./carrying { carry }
 import ./readings { Reading }
 import ./wording
 
-pub view Stage(play: game) {
+pub view Stage(play: game, bells: chime) {
   live hand = carry(play)
 
   <div
@@ -29,7 +30,9 @@ pub view Stage(play: game) {
       for zone in Zone.all { <Reading play={play} zone={zone}/> }
     </div>
     <div class="mat"></div>
-    for id in play.row.rack.ids() { <Bell play={play} hand={@hand} id={id}/> }
+    for id in play.row.rack.ids() {
+      <Bell play={play} hand={@hand} id={id} blows={bells.blows[id]}/>
+    }
   </div>
 }
 
@@ -57,7 +60,7 @@ view Hook(play: game, hook: Int, held: Int?, is_target: Bool) {
 }
 
 // A bell is the same element wherever it is, so it glides from place to place and keeps the focus.
-view Bell(play: game, hand: carry, id: Int) {
+view Bell(play: game, hand: carry, id: Int, blows: [Blow]) {
   live hook = play.row.hook_of(id)
   live is_carried = hand.bell == id
   live place = match @hook {
@@ -80,7 +83,7 @@ view Bell(play: game, hand: carry, id: Int) {
     on.pointerdown={hand.press(id, event)}
     on.click={play.tap(id)}
   >
-    <bell_art.Picture bell={play.row.rack.bells[id]} is_turned={play.row.turns[id]}/>
+    <bell_art.Picture bell={play.row.rack.bells[id]} is_turned={play.row.turns[id]} blows={blows}/>
   </button>
 }
 
