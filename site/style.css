@@ -7,6 +7,7 @@
   --radius: 8px;
 
   --night: #17100d;
+  --ink: #21150a;
   --lacquer: #8f2a1c;
   --ivory: #f4e9d4;
   --faded: #bba98e;
@@ -16,9 +17,11 @@
   --jade: #8fdcc0;
 }
 
+html { background: var(--night) }
+
 body {
   color: var(--ivory);
-  background: radial-gradient(ellipse 70% 60% at 50% 38%, #3b2418, #1e1410 62%, var(--night)) fixed var(--night);
+  background: radial-gradient(ellipse 70% 60% at 50% 38%, #3b2418, #1e1410 62%, var(--night)) var(--night);
 }
 
 .middle { --tone: var(--gold) }

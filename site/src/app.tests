@@ -59,3 +59,12 @@ test "a pair that the rack wasn't cast from is accepted too" {
   spell(tab, "WORD", "CALM")
   expect status(tab) == "WORD and CALM ring true."
 }
+
+test "the decoy isn't pointed out until the rack is solved without it" {
+  tab = open_tab("/?rack=13")
+  expect tab.count(css(".bell")) == 4 and tab.count(css(".hook")) == 3
+  spell(tab, "OL", "NE")
+  expect not tab.is_visible("decoy")
+  spell(tab, "D", "W")
+  expect tab.texts(css(".bell:not(.hung) .tag")) == ["decoy"]
+}

@@ -2,6 +2,7 @@
 import storage
 import ./rules/bell { Zone }
 import ./rules/row { Row }
+import ./sound/score { Beat }
 import ./sound/speaker { Speaker }
 import ./sound/tuning
 
@@ -17,6 +18,9 @@ pub helper chime(bell_count: Int) {
   // Each bell's last two blows, since both of its notes may be struck at once.
   pub var blows = List.filled(bell_count, List<Blow>())
 
+  // Where the music has got to, while there's any.
+  pub var beat: Beat? = none
+
   pub fn strike(row: Row, id: Int, zone: Zone) {
     edit recent = @blows[id]
     recent.push(Blow { count: (recent.last()?.count else 0) + 1, zone })
@@ -24,6 +28,30 @@ pub helper chime(bell_count: Int) {
     if not @is_muted {
       Speaker.play(tuning.note(id, bell_count, zone), pan(row, id))
     }
+  }
+
+  pub action perform(take row: Row, take beats: List<Beat>, after: Duration = 0s) {
+    restart if running
+
+    @beat = none
+    await sleep(after)
+    for next in beats {
+      @beat = next
+      if row.hooks[next.hook] is some(id) {
+        for zone in Zone.all {
+          if next.part.has(zone) { strike(row, id, zone) }
+        }
+      }
+
+      await sleep(next.length)
+    }
+
+    @beat = none
+  }
+
+  pub fn hush() {
+    perform.stop()
+    @beat = none
   }
 }
 

@@ -3,6 +3,10 @@ import ./chime { chime }
 import ./rules/bell { Zone }
 import ./rules/puzzle { Puzzle }
 import ./rules/row { Row }
+import ./sound/score
+
+// This lets the last bell settle on its hook before the finale starts.
+const pause_before_finale = 900ms
 
 pub helper game(puzzle: Puzzle, bells: chime) {
   pub var row = Row(puzzle.rack)
@@ -34,19 +38,37 @@ pub helper game(puzzle: Puzzle, bells: chime) {
     @row.hang(id, hook)
     @chosen_hook = none
     strike(id, :middle)
+    after_move()
   }
 
   pub fn turn(id: Int) {
     @row.turn(id)
     strike(id, :edge)
+    after_move()
+  }
+
+  pub fn take_down(id: Int) {
+    if @row.hook_of(id) is none { return }
+    @row.take_down(id)
+    after_move()
+  }
+
+  pub fn clear() {
+    for id in @row.rack.ids() { take_down(id) }
+    @chosen_hook = none
+  }
+
+  // Whatever was playing is no longer what the row spells.
+  fn after_move() {
+    bells.hush()
+    if @solution is not none {
+      bells.perform(@row, score.finale(@row), after: pause_before_finale)
+    }
   }
 
   pub fn strike(id: Int, zone: Zone) { bells.strike(@row, id, zone) }
 
-  pub fn take_down(id: Int) { @row.take_down(id) }
+  pub fn play_reading(zone: Zone) { bells.perform(@row, score.melody(@row, zone)) }
 
-  pub fn clear() {
-    for id in @row.rack.ids() { @row.take_down(id) }
-    @chosen_hook = none
-  }
+  pub fn play_finale() { bells.perform(@row, score.finale(@row)) }
 }

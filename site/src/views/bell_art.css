@@ -12,7 +12,7 @@
 
 .letter {
   font: 700 29px var(--font-heading);
-  fill: #21150a;
+  fill: var(--ink);
   text-anchor: middle;
   dominant-baseline: central;
   transition: transform 280ms ease-in-out;

@@ -22,6 +22,9 @@ pub view Board(puzzle: Puzzle, heading: Str) {
         <p class="advice">{wording.advice(@play.row)}</p>
       </div>
       <div class="row">
+        if @play.solution is not none {
+          <button on.click={@play.play_finale()}><Icon name={icons.music}/>"Play it again"</button>
+        }
         <button disabled={@play.row.is_empty()} on.click={@play.clear()}>
           <Icon name={icons.rotate_ccw}/>
           "Clear"

@@ -5,7 +5,8 @@
   color: var(--tone);
 }
 
-.name { grid-area: name; justify-self: start; margin-left: 0.75rem; font-weight: 600 }
+.name { grid-area: name; justify-self: start; margin-left: 0.5rem; font-weight: 600; color: inherit }
+.name:disabled { opacity: 0.8 }
 
 .tiles { grid-area: tiles; display: flex }
 
@@ -20,10 +21,11 @@
   color: inherit;
   font: 700 1.6rem / 1 var(--font-heading);
   background: color-mix(in srgb, var(--tone) 9%, transparent);
-  transition: background 250ms, color 250ms;
+  transition: background 250ms, color 250ms, box-shadow 400ms;
 }
 
-.word .tile { color: #21150a; background: var(--tone) }
+.word .tile { color: var(--ink); background: var(--tone) }
+.tile.sounding { color: var(--ink); background: #fffaf0; box-shadow: 0 0 18px var(--tone); transition-duration: 40ms }
 
 .verdict {
   grid-area: verdict;
@@ -41,10 +43,10 @@
 /* There's no room beside the letters, so the name and the verdict go above them. */
 @container (max-width: 860px) {
   .reading {
-    grid-template: "name verdict" 1.9rem "tiles tiles" / 1fr 1fr;
+    grid-template: "name verdict" 2rem "tiles tiles" / 1fr 1fr;
     padding-inline: calc(var(--slot) * 0.34);
   }
 
-  .name { margin-left: 4px }
+  .name { margin-left: 0 }
   .verdict { margin-right: 4px }
 }

@@ -2,9 +2,10 @@
 import icons { Icon }
 import ../game { game }
 import ../rules/bell { Zone }
+import ../sound/score { Beat }
 import ./wording { capital }
 
-pub view Reading(play: game, zone: Zone) {
+pub view Reading(play: game, zone: Zone, beat: Beat?) {
   live is_word = play.row.word(zone) is not none
 
   <div
@@ -13,11 +14,20 @@ pub view Reading(play: game, zone: Zone) {
     role="group"
     aria-label="{zone.label} reading"
   >
-    <span class="name">{zone.label}</span>
+    <button
+      class="ghost small name"
+      aria-label="Play the {zone.name} reading"
+      disabled={play.row.is_empty()}
+      on.click={play.play_reading(zone)}
+    >
+      <Icon name={icons.play}/>
+      {zone.label}
+    </button>
     <div class="tiles">
       for hook, letter in play.row.reading(zone) key hook {
         <button
           class="plain tile"
+          class.sounding={beat is some(now) and now.strikes(hook, zone)}
           title="Strike the {zone.name} of the bell on hook {hook + 1}"
           disabled={letter is none}
           on.click={if play.row.hooks[hook] is some(id) { play.strike(id, zone) }}

@@ -3,6 +3,7 @@
   --widest: calc(100cqw / max(var(--hooks) + 0.7, var(--bells) + 0.2));
   --slot: min(var(--widest), clamp(80px, (100dvh - 365px) / 3.25, 165px));
   --beam: calc(var(--slot) * 0.27);
+  --decoy-room: 1;
 
   position: relative;
   display: grid;
@@ -15,8 +16,13 @@
 .frame {
   position: relative;
   padding-inline: calc(var(--slot) * 0.26);
-  background: radial-gradient(ellipse 55% 95% at 50% 100%, #e8903a30, #0000);
+  background: radial-gradient(ellipse 50% 95% at 50% 100%, var(--glow), #0000);
+  transition: --glow 1.2s;
 }
+
+@property --glow { syntax: "<color>"; inherits: true; initial-value: #e8903a30 }
+
+.solved { --glow: #ffb04a90 }
 
 /* The two posts. */
 .frame::before, .frame::after {
@@ -120,6 +126,7 @@
   padding: 0;
   scale: 0.8;
   transform-origin: top;
+  border-radius: 12px;
   cursor: grab;
   touch-action: none;
   background: none;
@@ -130,15 +137,35 @@
 .bell.hung { top: calc(var(--beam) - var(--slot) * 0.02); scale: 1 }
 .bell.carried { z-index: 4; cursor: grabbing; transition: none }
 
+.bell.left-over { filter: saturate(0.3) brightness(0.8) }
+
+.tag {
+  position: absolute;
+  top: 22%;
+  left: 50%;
+  translate: -50%;
+  rotate: -8deg;
+  padding: 0 0.5em;
+  border-radius: 3px;
+  font-size: max(0.7rem, var(--slot) * 0.15);
+  color: var(--ink);
+  background: white;
+}
+
 /* On a phone, a long line of bells would be too small to read, so the mat has two. */
 @container (max-width: 560px) {
-  .crowded { --widest: calc(100cqw / (var(--hooks) + 0.7)) }
+  .crowded { --widest: calc(100cqw / (var(--hooks) + 0.7)); --decoy-room: 1.25 }
   .crowded .mat { width: calc(var(--slot) * (var(--hooks) + 0.7)); height: calc(var(--slot) * 3.3) }
 
   .crowded .bell:not(.hung) {
     top: calc(100% - var(--slot) * (1.62 - var(--line) * 1.55) - var(--width) * 1.65);
     left: calc(50% + var(--place-in-line) * var(--slot) * 1.45 - var(--width) / 2);
     scale: 1.1;
+  }
+
+  .crowded .bell.left-over {
+    top: calc(100% - var(--slot) * 2.5);
+    left: calc(50% + var(--slot) * (var(--hooks) / 2 - 0.85));
   }
 }
 

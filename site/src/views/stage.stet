@@ -6,6 +6,7 @@ import ../rules/bell { Zone }
 import ./bell_art
 import ./carrying { carry }
 import ./readings { Reading }
+import ./staff { Staff }
 import ./wording
 
 pub view Stage(play: game, bells: chime) {
@@ -13,6 +14,7 @@ pub view Stage(play: game, bells: chime) {
 
   <div
     class="stage"
+    class.solved={play.solution is not none}
     class.crowded={play.row.rack.bells.size > 4}
     style.--hooks={play.row.hooks.size}
     style.--bells={play.row.rack.bells.size}
@@ -27,9 +29,11 @@ pub view Stage(play: game, bells: chime) {
       </div>
     </div>
     <div class="plinth">
-      for zone in Zone.all { <Reading play={play} zone={zone}/> }
+      for zone in Zone.all { <Reading play={play} zone={zone} beat={bells.beat}/> }
     </div>
-    <div class="mat"></div>
+    <div class="mat">
+      if play.solution is not none { <Staff row={play.row} beat={bells.beat}/> }
+    </div>
     for id in play.row.rack.ids() {
       <Bell play={play} hand={@hand} id={id} blows={bells.blows[id]}/>
     }
@@ -63,8 +67,10 @@ view Hook(play: game, hook: Int, held: Int?, is_target: Bool) {
 view Bell(play: game, hand: carry, id: Int, blows: [Blow]) {
   live hook = play.row.hook_of(id)
   live is_carried = hand.bell == id
+  live is_left_over = @hook is none and play.solution is not none
   live place = match @hook {
     some(at) => from_center(at, play.row.hooks.size)
+    none if @is_left_over => from_center(play.row.hooks.size, play.row.rack.bells.size)
     none => from_center(id, play.row.rack.bells.size)
   }
 
@@ -73,6 +79,7 @@ view Bell(play: game, hand: carry, id: Int, blows: [Blow]) {
   <button
     class="plain bell"
     class.hung={@hook is not none}
+    class.left-over={@is_left_over}
     class.carried={@is_carried}
     style.translate={if @is_carried { "{hand.offset.x}px {hand.offset.y}px" }}
     style.--place={@place}
@@ -84,6 +91,7 @@ view Bell(play: game, hand: carry, id: Int, blows: [Blow]) {
     on.click={play.tap(id)}
   >
     <bell_art.Picture bell={play.row.rack.bells[id]} is_turned={play.row.turns[id]} blows={blows}/>
+    if @is_left_over { <span class="tag">"decoy"</span> }
   </button>
 }
 
