@@ -14,12 +14,16 @@ pub fn toggle_sound() { @muting.set(not @is_muted) }
 // `count` is how many blows the bell has had, with this one.
 pub data Blow { key count: Int, zone: Zone }
 
+data Piece { row: Row, beats: List<Beat>, delay: Duration }
+
 pub helper chime(bell_count: Int) {
   // Each bell's last two blows, since both of its notes may be struck at once.
   pub var blows = List.filled(bell_count, List<Blow>())
 
   // Where the music has got to, while there's any.
   pub var beat: Beat? = none
+  var piece: Piece? = none
+  var pieces_begun = 0
 
   pub fn strike(row: Row, id: Int, zone: Zone) {
     edit recent = @blows[id]
@@ -30,28 +34,38 @@ pub helper chime(bell_count: Int) {
     }
   }
 
-  pub action perform(take row: Row, take beats: List<Beat>, after: Duration = 0s) {
-    restart if running
-
-    @beat = none
-    await sleep(after)
-    for next in beats {
-      @beat = next
-      if row.hooks[next.hook] is some(id) {
-        for zone in Zone.all {
-          if next.part.has(zone) { strike(row, id, zone) }
-        }
-      }
-
-      await sleep(next.length)
-    }
-
+  pub fn perform(take row: Row, take beats: List<Beat>, after: Duration = 0s) {
+    @piece = Piece { row, beats, delay: after }
+    @pieces_begun += 1
     @beat = none
   }
 
   pub fn hush() {
-    perform.stop()
+    @piece = none
     @beat = none
+  }
+
+  // This is a task so that it ends with its rack. An action would play on into the next one.
+  task play_piece {
+    run while @piece is not none
+    restart on @pieces_begun
+
+    Piece { row, beats, delay } = @piece else return
+    await sleep(delay)
+    for next in beats {
+      @beat = next
+      strike_beat(row, next)
+      await sleep(next.length)
+    }
+
+    hush()
+  }
+
+  fn strike_beat(row: Row, next: Beat) {
+    id = row.hooks[next.hook] else return
+    for zone in Zone.all {
+      if next.part.has(zone) { strike(row, id, zone) }
+    }
   }
 }
 

@@ -98,7 +98,7 @@ test "playing it again starts over, and never plays twice at once" {
   tab = open_tab("/")
   start = solve(tab)
   wait(1s)
-  tab.click("Play it again")
+  tab.click("Replay")
   wait(1m)
   expect pitches()[start..] == [9] + cat + dog + both
 }
@@ -116,5 +116,5 @@ test "a row that isn't solved plays nothing by itself" {
   tab = open_tab("/")
   spell(tab, "CAG", "DOT")
   wait(1m)
-  expect pitches().size == 3 and not tab.is_visible("Play it again")
+  expect pitches().size == 3 and not tab.is_visible("Replay")
 }

@@ -1,8 +1,10 @@
 // The state of one rack while it's being played, and the player's moves.
 import ./chime { chime }
 import ./rules/bell { Zone }
+import ./rules/hint
 import ./rules/puzzle { Puzzle }
 import ./rules/row { Row }
+import ./saved
 import ./sound/score
 
 // This lets the last bell settle on its hook before the finale starts.
@@ -13,6 +15,10 @@ pub helper game(puzzle: Puzzle, bells: chime) {
   var chosen_hook: Int? = none
 
   pub live solution = @row.solution()
+  pub live found = saved.progress.found(puzzle)
+
+  live pairs = puzzle.rack.pairs()
+  pub live unfound = @pairs.filter(pair => not saved.progress.has_found(puzzle, pair))
 
   // Where the next bell goes, unless every hook is taken.
   pub live next_hook = if @chosen_hook is some(hook) and @row.hooks[hook] is none {
@@ -58,12 +64,21 @@ pub helper game(puzzle: Puzzle, bells: chime) {
     @chosen_hook = none
   }
 
+  // Hints lead to a pair that's still to be found, as long as there's one.
+  pub fn give_hint() {
+    wanted = if @unfound.is_empty() { @pairs } else { @unfound }
+    id = hint.give(edit @row, wanted) else return
+    saved.note_hint(puzzle)
+    strike(id, :middle)
+    after_move()
+  }
+
   // Whatever was playing is no longer what the row spells.
   fn after_move() {
     bells.hush()
-    if @solution is not none {
-      bells.perform(@row, score.finale(@row), after: pause_before_finale)
-    }
+    pair = @solution else return
+    saved.note_pair(puzzle, pair)
+    bells.perform(@row, score.finale(@row), after: pause_before_finale)
   }
 
   pub fn strike(id: Int, zone: Zone) { bells.strike(@row, id, zone) }

@@ -1,7 +1,9 @@
 // Two words that a row of bells can ring.
+import json { Json }
 import ./bell { Bell, Zone }
 
 pub data Pair { middle: Text, edge: Text }
+pub Pair is Json
 
 pub fn Pair.word(self, zone: Zone) -> Str {
   match zone {

@@ -30,3 +30,18 @@ footer .row { justify-content: center }
   .status-line { font-size: 1.05rem }
   .advice { min-height: 2lh }
 }
+
+.finds { display: flex; flex-wrap: wrap; gap: 6px; justify-content: center; min-height: 22px; margin: 0; padding: 0; list-style: none }
+
+.finds li {
+  margin: 0;
+  padding: 0 10px;
+  border: 1px solid #e0b86a55;
+  border-radius: 11px;
+  font-size: 0.72rem;
+  line-height: 20px;
+  letter-spacing: 0.08em;
+  color: var(--gold);
+}
+
+.finds .unfound { border-style: dashed; color: var(--faded) }

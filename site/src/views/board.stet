@@ -6,7 +6,8 @@ import ../rules/puzzle { Puzzle }
 import ./stage { Stage }
 import ./wording
 
-pub view Board(puzzle: Puzzle, heading: Str) {
+// `onward` draws the way on from this rack, once it has been solved.
+pub view Board(puzzle: Puzzle, heading: Str, onward: view()) {
   live bells = chime(puzzle.rack.bells.size)
   live play = game(puzzle, @bells)
 
@@ -19,17 +20,36 @@ pub view Board(puzzle: Puzzle, heading: Str) {
     <footer>
       <div role="status">
         <p class="status-line">{wording.status(@play.row)}</p>
-        <p class="advice">{wording.advice(@play.row)}</p>
+        <p class="advice">{wording.advice(@play.row, @play.unfound.size)}</p>
       </div>
       <div class="row">
-        if @play.solution is not none {
-          <button on.click={@play.play_finale()}><Icon name={icons.music}/>"Play it again"</button>
-        }
-        <button disabled={@play.row.is_empty()} on.click={@play.clear()}>
-          <Icon name={icons.rotate_ccw}/>
-          "Clear"
-        </button>
+        <Buttons play={@play}/>
+        if not @play.found.is_empty() { onward() }
       </div>
+      <Finds play={@play}/>
     </footer>
   </main>
+}
+
+view Buttons(play: game) {
+  <button disabled={play.row.is_empty()} on.click={play.clear()}>
+    <Icon name={icons.rotate_ccw}/>
+    "Clear"
+  </button>
+  if play.solution is none {
+    <button on.click={play.give_hint()}><Icon name={icons.lightbulb}/>"Hint"</button>
+  } else {
+    <button on.click={play.play_finale()}><Icon name={icons.music}/>"Replay"</button>
+  }
+}
+
+view Finds(play: game) {
+  <ul class="finds" aria-label="Pairs">
+    if not play.found.is_empty() {
+      for pair in play.found key pair { <li>{wording.pair_name(pair)}</li> }
+      for pair in play.unfound key pair {
+        <li class="unfound" aria-label="A pair that's still hidden">"?"</li>
+      }
+    }
+  </ul>
 }

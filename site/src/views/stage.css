@@ -1,7 +1,7 @@
 /* Everything on the stage is measured in --slot, the distance from one hook to the next. */
 .stage {
   --widest: calc(100cqw / max(var(--hooks) + 0.7, var(--bells) + 0.2));
-  --slot: min(var(--widest), clamp(80px, (100dvh - 365px) / 3.25, 165px));
+  --slot: min(var(--widest), clamp(80px, (100dvh - 385px) / 3.25, 165px));
   --beam: calc(var(--slot) * 0.27);
   --decoy-room: 1;
 

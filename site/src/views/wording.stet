@@ -1,5 +1,6 @@
 // The sentences that tell the player how things stand.
 import ../rules/bell { Bell, Zone }
+import ../rules/pair { Pair }
 import ../rules/row { Row }
 
 pub fn capital(letter: u8) -> Text { "{Char(letter)}".upper_ascii() }
@@ -12,6 +13,8 @@ pub fn bell_label(row: Row, id: Int) -> Text {
   hook = row.hook_of(id) else return "Hang {bell_name(bell)}"
   "Turn {bell_name(bell)} on hook {hook + 1}"
 }
+
+pub fn pair_name(pair: Pair) -> Text { "{pair.middle} / {pair.edge}".upper_ascii() }
 
 fn spelling(row: Row, zone: Zone) -> Text {
   row.reading(zone).filter_map(letter => letter.map(capital)).join("")
@@ -29,7 +32,24 @@ pub fn status(row: Row) -> Text {
   }
 }
 
-pub fn advice(row: Row) -> Text {
-  if row.is_empty() { return "Tap a bell to hang it, or drag it to any hook." }
+pub fn advice(row: Row, unfound_count: Int) -> Text {
+  if row.solution() is not none { return what_is_left(unfound_count) }
+  if row.is_empty() {
+    return if row.rack.decoy is none {
+      "Tap a bell to hang it, or drag it to any hook."
+    } else {
+      "One of these bells doesn't belong, and will stay on the mat."
+    }
+  }
+
+  if row.is_full() and row.rack.decoy is not none {
+    return "To try the bell that's left, drag it onto another, or take one down."
+  }
+
   "Tap a hanging bell to swap its letters, or drag it to move it."
+}
+
+fn what_is_left(unfound_count: Int) -> Text {
+  if unfound_count == 0 { return "These bells hide no more pairs." }
+  "These bells hide {unfound_count.with_noun("more pair", "more pairs")}, if you care to look."
 }
