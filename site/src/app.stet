@@ -1,27 +1,17 @@
 // A word puzzle that's played on two-tone bronze bells.
 import icons { Icon }
 import router
-import ./chime
 import ./rules/levels { Level }
 import ./saved
 import ./sound/speaker { BrowserSpeaker, Speaker }
 import ./views/board { Board }
+import ./views/top_bar { TopBar }
 
 with Speaker = BrowserSpeaker {}
 
 view Page(rack: Int? = none) at "/" {
   <div class="app dark">
-    <header>
-      <h1>"Two Words From Every Chime"</h1>
-      <button
-        class="ghost icon"
-        aria-label="Sound"
-        aria-pressed={not chime.is_muted}
-        on.click={chime.toggle_sound()}
-      >
-        <Icon name={if chime.is_muted { icons.volume_x } else { icons.volume_2 }}/>
-      </button>
-    </header>
+    <TopBar rack_number={rack}/>
     if levels.find(rack else 0) is some(level) {
       <NumberedRack key={level.number} level={level}/>
     } else {

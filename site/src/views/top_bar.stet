@@ -1,0 +1,39 @@
+// The page's title and its buttons, with the dialogs that they open.
+import icons { Icon }
+import ../chime
+import ./halls { Halls }
+import ./panel { Panel }
+
+type Opened = racks
+
+pub view TopBar(rack_number: Int?) {
+  var opened: Opened? = none
+
+  <header>
+    <h1>"Two Words From Every Chime"</h1>
+    <nav>
+      <button class="ghost" aria-label="Racks" on.click={@opened = :racks}>
+        <Icon name={icons.layout_grid}/>
+        <span class="wide-only">"Racks"</span>
+      </button>
+      <SoundButton/>
+    </nav>
+  </header>
+  match @opened {
+    some(:racks) => <Panel title="The racks" on.close={@opened = none}>
+      <Halls current={rack_number} on.choose={@opened = none}/>
+    </Panel>
+    none => {}
+  }
+}
+
+view SoundButton() {
+  <button
+    class="ghost"
+    aria-label="Sound"
+    aria-pressed={not chime.is_muted}
+    on.click={chime.toggle_sound()}
+  >
+    <Icon name={if chime.is_muted { icons.volume_x } else { icons.volume_2 }}/>
+  </button>
+}
