@@ -5,19 +5,15 @@ import ./rules/levels { Level }
 import ./saved
 import ./sound/speaker { BrowserSpeaker, Speaker }
 import ./views/board { Board }
-import ./views/top_bar { TopBar }
 
 with Speaker = BrowserSpeaker {}
 
 view Page(rack: Int? = none) at "/" {
-  <div class="app dark">
-    <TopBar rack_number={rack}/>
-    if levels.find(rack else 0) is some(level) {
-      <NumberedRack key={level.number} level={level}/>
-    } else {
-      <Resume/>
-    }
-  </div>
+  if levels.find(rack else 0) is some(level) {
+    <NumberedRack key={level.number} level={level}/>
+  } else {
+    <Resume/>
+  }
 }
 
 // Moves to the address of the first unsolved rack, so that Back and a reload return to that rack.

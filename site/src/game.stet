@@ -12,6 +12,7 @@ const pause_before_finale = 900ms
 
 pub helper game(puzzle: Puzzle, bells: chime) {
   pub var row = Row(puzzle.rack)
+  pub var focused_bell: Int? = none
   var chosen_hook: Int? = none
 
   pub live solution = @row.solution()
@@ -28,6 +29,8 @@ pub helper game(puzzle: Puzzle, bells: chime) {
   }
 
   pub fn choose_hook(hook: Int) { @chosen_hook = hook }
+
+  pub fn note_focus(id: Int?) { @focused_bell = id }
 
   // A bell on the mat goes up, and one that's already up is turned.
   pub fn tap(id: Int) {
@@ -47,6 +50,21 @@ pub helper game(puzzle: Puzzle, bells: chime) {
     after_move()
   }
 
+  // Hangs a bell from the mat with this letter in its middle, and returns the bell.
+  pub fn hang_letter(letter: u8) -> Int? {
+    hook = try @next_hook
+    id = try @row.on_mat()
+      .first_where(id => Zone.all.any(zone => @row.bell(id).letter(zone) == letter))
+    if @row.bell(id).middle != letter { @row.turn(id) }
+    hang(id, hook)
+    id
+  }
+
+  pub fn shift(id: Int, step: Int) {
+    hook = (@row.hook_of(id) else return) + step
+    if 0 <= hook < @row.hooks.size { hang(id, hook) }
+  }
+
   pub fn turn(id: Int) {
     @row.turn(id)
     strike(id, :edge)
@@ -57,6 +75,10 @@ pub helper game(puzzle: Puzzle, bells: chime) {
     if @row.hook_of(id) is none { return }
     @row.take_down(id)
     after_move()
+  }
+
+  pub fn take_back() {
+    if @row.hooks.filter_map(held => held).last() is some(id) { take_down(id) }
   }
 
   pub fn clear() {

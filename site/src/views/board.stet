@@ -1,34 +1,41 @@
-// One rack: its clue, its stage and its buttons.
+// The screen on which a rack is played: its clue, its stage and its buttons.
 import icons { Icon }
 import ../chime { chime }
 import ../game { game }
+import ../keyboard { keyboard }
 import ../rules/puzzle { Puzzle }
 import ./stage { Stage }
+import ./top_bar { TopBar }
 import ./wording
 
 // `onward` draws the way on from this rack, once it has been solved.
 pub view Board(puzzle: Puzzle, heading: Str, onward: view()) {
   live bells = chime(puzzle.rack.bells.size)
   live play = game(puzzle, @bells)
+  live keys = keyboard(@play)
 
-  <main>
-    <hgroup>
-      <p class="heading">{heading}</p>
-      <h2>{puzzle.clue}</h2>
-    </hgroup>
-    <Stage play={@play} bells={@bells}/>
-    <footer>
-      <div role="status">
-        <p class="status-line">{wording.status(@play.row)}</p>
-        <p class="advice">{wording.advice(@play.row, @play.unfound.size)}</p>
-      </div>
-      <div class="row">
-        <Buttons play={@play}/>
-        if not @play.found.is_empty() { onward() }
-      </div>
-      <Finds play={@play}/>
-    </footer>
-  </main>
+  // Only the page's outermost element hears keys when nothing has the focus.
+  <div class="app dark" on.keydown={@keys.press(event)}>
+    <TopBar puzzle={puzzle}/>
+    <main>
+      <hgroup>
+        <p class="heading">{heading}</p>
+        <h2>{puzzle.clue}</h2>
+      </hgroup>
+      <Stage play={@play} bells={@bells}/>
+      <footer>
+        <div role="status">
+          <p class="status-line">{wording.status(@play.row)}</p>
+          <p class="advice">{wording.advice(@play.row, @play.unfound.size)}</p>
+        </div>
+        <div class="row">
+          <Buttons play={@play}/>
+          if not @play.found.is_empty() { onward() }
+        </div>
+        <Finds play={@play}/>
+      </footer>
+    </main>
+  </div>
 }
 
 view Buttons(play: game) {

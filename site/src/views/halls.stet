@@ -2,9 +2,10 @@
 import icons { Icon }
 import ../rules/levels { Hall, Level }
 import ../rules/progress { Standing }
+import ../rules/puzzle { Puzzle }
 import ../saved
 
-pub view Halls(current: Int?, on.choose) {
+pub view Halls(current: Puzzle, on.choose) {
   live solved_count = levels.all.size - saved.progress.unsolved_levels().size
 
   <p class="tally">
@@ -15,7 +16,11 @@ pub view Halls(current: Int?, on.choose) {
       <h3>{hall.title} <small>{hall.about}</small></h3>
       <div class="racks">
         for level in levels.all if level.hall == hall {
-          <RackLink level={level} is_current={current == level.number} on.choose={on.choose()}/>
+          <RackLink
+            level={level}
+            is_current={current.name() == level.puzzle.name()}
+            on.choose={on.choose()}
+          />
         }
       </div>
     </section>

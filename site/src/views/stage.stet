@@ -77,6 +77,7 @@ view Bell(play: game, hand: carry, id: Int, blows: [Blow]) {
   live folded = in_two_lines(id, play.row.rack.bells.size)
 
   <button
+    id="bell-{id}"
     class="plain bell"
     class.hung={@hook is not none}
     class.left-over={@is_left_over}
@@ -87,6 +88,8 @@ view Bell(play: game, hand: carry, id: Int, blows: [Blow]) {
     style.--place-in-line={@folded.1}
     style.--rank={id}
     aria-label={wording.bell_label(play.row, id)}
+    on.focus={play.note_focus(id)}
+    on.blur={play.note_focus(none)}
     on.pointerdown={hand.press(id, event)}
     on.click={play.tap(id)}
   >

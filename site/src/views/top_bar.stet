@@ -1,12 +1,14 @@
 // The page's title and its buttons, with the dialogs that they open.
 import icons { Icon }
 import ../chime
+import ../rules/puzzle { Puzzle }
+import ./guide { Guide }
 import ./halls { Halls }
 import ./panel { Panel }
 
-type Opened = racks
+type Opened = racks | guide
 
-pub view TopBar(rack_number: Int?) {
+pub view TopBar(puzzle: Puzzle) {
   var opened: Opened? = none
 
   <header>
@@ -16,13 +18,18 @@ pub view TopBar(rack_number: Int?) {
         <Icon name={icons.layout_grid}/>
         <span class="wide-only">"Racks"</span>
       </button>
+      <button class="ghost" aria-label="How to play" on.click={@opened = :guide}>
+        <Icon name={icons.circle_question_mark}/>
+        <span class="wide-only">"How to play"</span>
+      </button>
       <SoundButton/>
     </nav>
   </header>
   match @opened {
     some(:racks) => <Panel title="The racks" on.close={@opened = none}>
-      <Halls current={rack_number} on.choose={@opened = none}/>
+      <Halls current={puzzle} on.choose={@opened = none}/>
     </Panel>
+    some(:guide) => <Panel title="How to play" on.close={@opened = none}><Guide/></Panel>
     none => {}
   }
 }

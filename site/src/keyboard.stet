@@ -1,0 +1,51 @@
+// Plays a rack from the keyboard.
+import widgets/shortcuts { Command }
+import ./game { game }
+
+pub type Move = take_back | hint | left | right | turn | take_down
+
+const row_commands: List<Command<Move>> = [
+  Command { id: :take_back, label: "Take down the last bell", keys: "backspace" },
+  Command { id: :hint, label: "Ask for a hint", keys: "?" },
+]
+
+// These apply to the hanging bell that has the focus. Without one, the arrows scroll the page.
+const bell_commands: List<Command<Move>> = [
+  Command { id: :left, label: "Move this bell left", keys: "left" },
+  Command { id: :right, label: "Move it right", keys: "right" },
+  Command { id: :turn, label: "Swap its letters", keys: "up" },
+  Command { id: :take_down, label: "Take it down", keys: "down" },
+]
+
+pub const commands = bell_commands + row_commands
+
+pub helper keyboard(play: game) {
+  var listener = shortcuts.Listener()
+
+  pub fn press(key: KeyEvent) {
+    if letter_of(key) is some(letter) {
+      key.prevent_default()
+      if play.hang_letter(letter) is some(id) { Window.focus("bell-{id}") }
+      return
+    }
+
+    focused = play.focused_bell
+    is_hanging = focused is some(id) and play.row.hook_of(id) is not none
+    move = @listener.press(key, if is_hanging { commands } else { row_commands }) else return
+    match (move, focused) {
+      (:take_back, _) => play.take_back()
+      (:hint, _) => if play.solution is none { play.give_hint() }
+      (:left, some(id)) => play.shift(id, -1)
+      (:right, some(id)) => play.shift(id, 1)
+      (:turn, some(id)) => play.turn(id)
+      (:take_down, some(id)) => play.take_down(id)
+      (_, none) => {}
+    }
+  }
+}
+
+fn letter_of(key: KeyEvent) -> u8? {
+  if key.ctrl or key.meta or key.alt or key.repeat or key.key.size != 1 { return none }
+  letter = key.key.lower_ascii()[0]
+  if letter is 'a'..='z' { letter } else { none }
+}

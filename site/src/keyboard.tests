@@ -1,0 +1,45 @@
+import test_tabs { BrowserTab, css, open_tab, role }
+import ./helpers { QuietSpeaker, readings, status }
+import ./sound/speaker { Speaker }
+
+with test_tabs, Speaker = QuietSpeaker {}
+
+// Presses each key in turn, and returns the readings.
+fn after(tab: BrowserTab, keys: Str) -> Text {
+  for key in keys.words() { tab.press(key) }
+  readings(tab)
+}
+
+test "typing a word hangs its bells, turning those that need it" {
+  tab = open_tab("/")
+  expect after(tab, "d shift+o g") == "DOG CAT"
+  expect status(tab) == "DOG and CAT ring true."
+}
+
+test "a letter that isn't on the mat does nothing, and nor does a browser's shortcut" {
+  tab = open_tab("/")
+  expect after(tab, "z c c d 1 ctrl+a") == "C·· D··"
+}
+
+test "the arrows move, turn and take down the bell that has the focus, and stop at the ends" {
+  tab = open_tab("/")
+  expect after(tab, "left up down a c") == "AC· OD·"
+  expect after(tab, "left left") == "CA· DO·"
+  expect after(tab, "right right right up") == "A·D O·C"
+  expect after(tab, "down left up") == "A·· O··"
+}
+
+test "Backspace takes down the rightmost bell, and a question mark gives a hint" {
+  tab = open_tab("/")
+  expect after(tab, "backspace t o backspace") == "T·· G··"
+  expect after(tab, "?") == "C·· D··"
+}
+
+test "keys leave the bells alone while the guide is open" {
+  tab = open_tab("/")
+  tab.click("How to play")
+  expect tab.texts(css("dialog .letter.at-middle")) == ["S", "U", "N"]
+  expect tab.texts(css("dialog .letter.at-edge")) == ["I", "C", "E"]
+  expect after(tab, "c ? escape") == "··· ···" and tab.count(role(:dialog)) == 0
+  expect after(tab, "c") == "C·· D··"
+}
