@@ -1,20 +1,26 @@
 // A word puzzle that's played on two-tone bronze bells.
 import icons { Icon }
 import router
+import ./links
 import ./rules/levels { Level }
+import ./rules/puzzle { Puzzle }
 import ./saved
 import ./sound/speaker { BrowserSpeaker, Speaker }
 import ./views/board { Board }
 
 with Speaker = BrowserSpeaker {}
 
-view Page(rack: Int? = none) at "/" {
-  if levels.find(rack else 0) is some(level) {
+view Page(rack: Int = 0, bells: Text? = none, decoy: Bool = false, clue: Text = "") at "/" {
+  if bells is some(code) {
+    <CastRack key={(code, decoy)} code={code} clue={clue} wants_decoy={decoy}/>
+  } else if levels.find(rack) is some(level) {
     <NumberedRack key={level.number} level={level}/>
   } else {
     <Resume/>
   }
 }
+
+view NotFound() at else { <DeadEnd/> }
 
 // Moves to the address of the first unsolved rack, so that Back and a reload return to that rack.
 view Resume() {
@@ -31,7 +37,38 @@ view NumberedRack(level: Level) {
         <a class="button primary" href="/?rack={next.number}">
           "Next rack"<Icon name={icons.arrow_right}/>
         </a>
+      } else {
+        <AnotherRack like={level.puzzle} label="All {levels.all.size} solved! Cast another"/>
       }
     }
   </Board>
+}
+
+view CastRack(code: Str, clue: Str, wants_decoy: Bool) {
+  live found = links.puzzle_at(code, clue, wants_decoy)
+
+  if @found is some(puzzle) {
+    <Board puzzle={puzzle} heading="From the foundry">
+      view onward() { <AnotherRack like={puzzle} label="Cast another"/> }
+    </Board>
+  } else {
+    <DeadEnd/>
+  }
+}
+
+view AnotherRack(like: Puzzle, label: Str) {
+  <button
+    class="primary"
+    on.click={links.go_to_random_rack(like.rack.hook_count, like.rack.decoy is not none, like)}
+  >
+    {label}<Icon name={icons.arrow_right}/>
+  </button>
+}
+
+view DeadEnd() {
+  <main class="flow narrow dark">
+    <h1>"There are no bells here"</h1>
+    <p>"This link doesn't lead to a rack. Part of it may have been lost when it was copied."</p>
+    <p><a class="button primary" href="/">"Go to the racks"</a></p>
+  </main>
 }

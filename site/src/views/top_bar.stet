@@ -5,8 +5,9 @@ import ../rules/puzzle { Puzzle }
 import ./guide { Guide }
 import ./halls { Halls }
 import ./panel { Panel }
+import ./random_form { RandomForm }
 
-type Opened = racks | guide
+type Opened = racks | foundry | guide
 
 pub view TopBar(puzzle: Puzzle) {
   var opened: Opened? = none
@@ -18,6 +19,10 @@ pub view TopBar(puzzle: Puzzle) {
         <Icon name={icons.layout_grid}/>
         <span class="wide-only">"Racks"</span>
       </button>
+      <button class="ghost" aria-label="Foundry" on.click={@opened = :foundry}>
+        <Icon name={icons.anvil}/>
+        <span class="wide-only">"Foundry"</span>
+      </button>
       <button class="ghost" aria-label="How to play" on.click={@opened = :guide}>
         <Icon name={icons.circle_question_mark}/>
         <span class="wide-only">"How to play"</span>
@@ -28,6 +33,9 @@ pub view TopBar(puzzle: Puzzle) {
   match @opened {
     some(:racks) => <Panel title="The racks" on.close={@opened = none}>
       <Halls current={puzzle} on.choose={@opened = none}/>
+    </Panel>
+    some(:foundry) => <Panel title="The foundry" on.close={@opened = none}>
+      <RandomForm current={puzzle}/>
     </Panel>
     some(:guide) => <Panel title="How to play" on.close={@opened = none}><Guide/></Panel>
     none => {}

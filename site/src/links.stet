@@ -1,0 +1,28 @@
+// The addresses of racks that aren't numbered. An address holds all that's needed to set its rack.
+import router
+import ./rules/disguise
+import ./rules/pair { Pair }
+import ./rules/puzzle { Puzzle }
+import ./rules/themes
+import ./rules/words { Length }
+
+pub const longest_clue = 60
+
+pub fn address_of(answer: Pair, clue: Str, wants_decoy: Bool) -> Href {
+  "/?bells={disguise.hide(answer)}&decoy={wants_decoy}&clue={clue}"
+}
+
+// Anyone can edit an address, so its words are checked and its decoy is searched for afresh.
+pub fn puzzle_at(code: Str, clue: Str, wants_decoy: Bool) -> Puzzle? {
+  answer = try disguise.recover(code)
+
+  // The form counts a clue's characters, and each of those may take three bytes.
+  shown = if clue.is_blank() { "No clue but the bells" } else { clue.first_bytes(3 * longest_clue) }
+  Puzzle(answer, shown, wants_decoy) catch _ { return none }
+}
+
+pub fn go_to_random_rack(length: Length, wants_decoy: Bool, current: Puzzle) {
+  ideas = themes.ideas(length).filter(idea => not idea.answer.is_same_as(current.rack.answer))
+  idea = ideas[Random.below(ideas.size)]
+  router.push(address_of(idea.answer, idea.clue, wants_decoy))
+}

@@ -1,0 +1,65 @@
+import test_tabs { BrowserTab, css, open_tab, role }
+import ./helpers { QuietSpeaker, readings, spell, status }
+import ./rules/levels
+import ./sound/speaker { Speaker }
+
+with test_tabs, Speaker = QuietSpeaker {}
+
+fn solve_by_hints(tab: BrowserTab) {
+  for _ in 0..tab.count(css(".hook")) { tab.click("Hint") }
+  expect status(tab).ends_with("ring true.")
+}
+
+test "a random rack is of the size that was asked for, and so is the one after it" {
+  (length, decoys) = each((3, 0), (4, 1), (5, 0), (6, 1))
+  tab = open_tab("/")
+  tab.click("Foundry")
+  tab.click("{length} letters")
+  if decoys == 1 { tab.click("Add a decoy") }
+  tab.click("Surprise me")
+  for _ in 0..2 {
+    expect tab.count(role(:dialog)) == 0 and tab.count(css(".hung")) == 0
+    expect tab.count(css(".hook")) == length and tab.count(css(".bell")) == length + decoys
+    solve_by_hints(tab)
+    tab.click("Cast another")
+  }
+}
+
+test "a random rack survives a reload" {
+  tab = open_tab("/")
+  tab.click("Foundry")
+  tab.click("Surprise me")
+  before = tab.texts(css("h2, .bell"))
+  tab.reload()
+  expect tab.texts(css("h2, .bell")) == before
+}
+
+test "a link's clue is shown as plain text, and a missing one is explained" {
+  tab = open_tab("/?bells=nssjba&clue=%3Cb%3EPets")
+  expect tab.texts(css("h2")) == ["<b>Pets"]
+  tab.visit("/?bells=nssjba")
+  expect tab.texts(css("h2")) == ["No clue but the bells"]
+  spell(tab, "CAT", "DOG")
+  expect status(tab) == "CAT and DOG ring true."
+}
+
+test "a damaged link says so, and offers a way back" {
+  tab = open_tab(
+    each("/?bells=nssjb", "/?bells=nssj", "/?bells=aaaaaa", "/?bells=n%C3%A9a", "/lost")
+  )
+  expect tab.is_visible("There are no bells here")
+  tab.click("Go to the racks")
+  expect readings(tab) == "··· ···"
+}
+
+test "the numbered racks can be played from first to last, and then lead to the foundry" {
+  set_time_limit(120s)
+  tab = open_tab("/")
+  for level in levels.all {
+    expect tab.address() == "/?rack={level.number}"
+    solve_by_hints(tab)
+    tab.click(if level.number < 24 { "Next rack" } else { "All 24 solved! Cast another" })
+  }
+
+  expect tab.is_visible("From the foundry")
+}

@@ -1,0 +1,13 @@
+import ./helpers { some_pair }
+
+// Links that people have shared depend on this.
+expect hide(Pair { middle: "cat", edge: "dog" }) == "nssjba"
+
+test "any pair comes back from its code" (first: u16, gap: u16) {
+  answer = some_pair(each(3, 4, 5, 6), first, gap)
+  expect recover(hide(answer)) == answer
+}
+
+test "a code that's cut short or mangled is refused" {
+  expect recover(each("nssjb", "NSSJBA", "nss jb", "nsséa")) is none
+}

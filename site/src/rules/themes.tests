@@ -1,0 +1,11 @@
+test "every word in a family is in the word list" {
+  for theme in Theme.all {
+    for word in theme.members.words() { expect words.has(word) }
+  }
+}
+
+test "there are plenty of ideas of each length" {
+  length: Length = each(3, 4, 5, 6)
+  expect ideas(length).size > 150
+  expect ideas(length).all(idea => idea.answer.middle.size == length)
+}

@@ -1,0 +1,31 @@
+// Asks what size of rack to draw at random.
+import ../links
+import ../rules/puzzle { Puzzle }
+import ../rules/words { Length }
+
+const lengths: List<Length> = [3, 4, 5, 6]
+
+pub view RandomForm(current: Puzzle) {
+  var length: Length = current.rack.hook_count
+  var wants_decoy = current.rack.decoy is not none
+
+  <form on.submit={links.go_to_random_rack(@length, @wants_decoy, current)}>
+    <div class="row">
+      <div class="segmented" role="group" aria-label="Letters in each word">
+        for choice in lengths {
+          <button
+            type="button"
+            aria-label="{choice} letters"
+            aria-pressed={@length == choice}
+            on.click={@length = choice}
+          >
+            {choice}
+          </button>
+        }
+      </div>
+      "letters in each word"
+    </div>
+    <label><input type="checkbox" checked={edit @wants_decoy}/>"Add a decoy"</label>
+    <footer><button class="primary">"Surprise me"</button></footer>
+  </form>
+}
