@@ -5,7 +5,7 @@ import ./pair { Pair }
 import ./search
 import ./words { Length }
 
-pub type Refusal = wrong_length | different_lengths | same_word | unlisted(word: Text)
+pub type Refusal = not_letters | wrong_length | different_lengths | same_word | unlisted(word: Text)
 
 pub type Rack {
   // The pair that the bells were cast from. They may well ring others too.
@@ -57,6 +57,8 @@ pub fn cast(answer: Pair, edit rng: Rng) -> Rack {
 
   claim if succeeds { is_permutation(result.bells, answer.bells()) }
 
+  letters = answer.middle + answer.edge
+  if not letters.bytes.all(byte => byte is 'a'..='z') { fail Refusal.not_letters }
   hook_count = Length.of(answer.middle.size) else fail Refusal.wrong_length
   if answer.edge.size != hook_count { fail Refusal.different_lengths }
   if answer.middle == answer.edge { fail Refusal.same_word }

@@ -12,6 +12,7 @@ test "the bells never start in the answer's order" {
   expect faces(rack_of("cat", "dog", each(0..40))) != ["cd", "ao", "gt"]
 }
 
+expect rack_of("café", "bell") fails :not_letters
 expect rack_of("at", "to") fails :wrong_length
 expect rack_of("ringing", "singing") fails :wrong_length
 expect rack_of("cat", "bird") fails :different_lengths

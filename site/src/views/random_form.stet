@@ -25,7 +25,9 @@ pub view RandomForm(current: Puzzle) {
       </div>
       "letters in each word"
     </div>
-    <label><input type="checkbox" checked={edit @wants_decoy}/>"Add a decoy"</label>
-    <footer><button class="primary">"Surprise me"</button></footer>
+    <div class="row">
+      <label><input type="checkbox" checked={edit @wants_decoy}/>"Add a decoy"</label>
+      <button class="primary end">"Surprise me"</button>
+    </div>
   </form>
 }

@@ -2,6 +2,7 @@
 import icons { Icon }
 import ../chime
 import ../rules/puzzle { Puzzle }
+import ./gift_form { GiftForm }
 import ./guide { Guide }
 import ./halls { Halls }
 import ./panel { Panel }
@@ -35,7 +36,11 @@ pub view TopBar(puzzle: Puzzle) {
       <Halls current={puzzle} on.choose={@opened = none}/>
     </Panel>
     some(:foundry) => <Panel title="The foundry" on.close={@opened = none}>
+      <h3>"A rack at random"</h3>
       <RandomForm current={puzzle}/>
+      <hr/>
+      <h3>"A rack for a friend"</h3>
+      <GiftForm on.leave={@opened = none}/>
     </Panel>
     some(:guide) => <Panel title="How to play" on.close={@opened = none}><Guide/></Panel>
     none => {}

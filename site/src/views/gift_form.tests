@@ -1,0 +1,68 @@
+import test_tabs { BrowserTab, css, open_tab, role }
+import ../helpers { QuietSpeaker, readings, spell, status }
+import ../sound/speaker { Speaker }
+
+with test_tabs, Speaker = QuietSpeaker {}
+
+fn ask_for(middle: Str, edge: Str) -> BrowserTab {
+  tab = open_tab("/")
+  tab.click("Foundry")
+  tab.type("Middle word", middle)
+  tab.type("Edge word", edge)
+  tab.click("Make the link")
+  tab
+}
+
+test "a friend who opens the link gets the bells, the clue and a decoy" {
+  tab = ask_for(" Salt", "LIME ")
+  tab.type("Clue (optional)", "Rim & wedge? 100% #1")
+  tab.click("Slip in a decoy")
+  tab.click("Copy the link")
+  expect tab.texts(css(".gift p")) == ["These bells ring 5 pairs of words. Copied."]
+  link = tab.value("Link")
+  expect tab.copied() == link and not link.contains("salt") and not link.contains("lime")
+  expect readings(tab) == "··· ···"
+
+  friend = open_tab("/?" + (link.cut('?').1 else ""), browser: "friend")
+  expect friend.texts(css("h2")) == ["Rim & wedge? 100% #1"] and friend.count(css(".bell")) == 5
+  spell(friend, "SALT", "LIME")
+  expect status(friend) == "SALT and LIME ring true."
+}
+
+test "words that can't be cast are explained, and get no link" {
+  (middle, edge, reason) = each(
+    ("", "", "Each word needs 3 to 6 letters."),
+    ("ringing", "singing", "Each word needs 3 to 6 letters."),
+    ("bell", "", "The two words have to be the same length."),
+    ("bell", "BELL", "The two words have to be different."),
+    ("bell", "gnog", "GNOG isn't in the word list."),
+    ("café", "bell", "Use only the letters A to Z."),
+  )
+  tab = ask_for(middle, edge)
+  expect tab.texts(css("dialog [role=alert]")) == [reason] and not tab.is_visible("Copy the link")
+}
+
+test "the link follows the words, and no longer claims to have been copied" {
+  tab = ask_for("cat", "dog")
+  tab.click("Copy the link")
+  before = tab.value("Link")
+  tab.type("Edge word", "do")
+  expect not tab.is_visible("Copy the link")
+  tab.type("Edge word", "owl")
+  expect tab.value("Link") != before and not tab.has_text(css(".gift"), "Copied.")
+  tab.click("Try it")
+  spell(tab, "CAT", "OWL")
+  expect status(tab) == "CAT and OWL ring true."
+}
+
+test "trying the rack that's already open closes the dialog" {
+  tab = ask_for("cat", "dog")
+  for _ in 0..2 {
+    tab.click("Try it")
+    expect tab.count(role(:dialog)) == 0
+    tab.click("Foundry")
+    tab.type("Middle word", "cat")
+    tab.type("Edge word", "dog")
+    tab.click("Make the link")
+  }
+}
