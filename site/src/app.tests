@@ -68,3 +68,9 @@ test "the decoy isn't pointed out until the rack is solved without it" {
   spell(tab, "D", "W")
   expect tab.texts(css(".bell:not(.hung) .tag")) == ["decoy"]
 }
+
+test "nothing that's pressed at random breaks the page" {
+  set_time_limit(120s)
+  tab = open_tab(each("/", "/?rack=13"))
+  tab.run_random_steps(60)
+}

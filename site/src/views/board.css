@@ -1,4 +1,13 @@
-.app { display: grid; grid-template: auto 1fr / minmax(0, 1fr); min-height: 100dvh; color: var(--ivory); background: none }
+.app {
+  display: grid;
+  grid-template: auto 1fr / minmax(0, 1fr);
+  min-height: 100dvh;
+  color: var(--ivory);
+  background: none;
+
+  /* A ripple or a dragged bell may reach past the window's edge, and mustn't make the page scroll. */
+  overflow: clip;
+}
 
 main {
   container-type: inline-size;
@@ -9,7 +18,7 @@ main {
   padding: 0 8px 14px;
 }
 
-hgroup { text-align: center }
+hgroup { text-align: center; overflow-wrap: anywhere }
 
 .heading {
   margin: 0 0 2px;

@@ -1,7 +1,8 @@
 /* Everything on the stage is measured in --slot, the distance from one hook to the next. */
 .stage {
   --widest: calc(100cqw / max(var(--hooks) + 0.7, var(--bells) + 0.2));
-  --slot: min(var(--widest), clamp(80px, (100dvh - 385px) / 3.25, 165px));
+  --spare-height: calc(100dvh - 385px);
+  --slot: min(var(--widest), clamp(80px, var(--spare-height) / 3.25, 165px));
   --beam: calc(var(--slot) * 0.27);
   --decoy-room: 1;
 
@@ -150,6 +151,15 @@
   font-size: max(0.7rem, var(--slot) * 0.15);
   color: var(--ink);
   background: white;
+}
+
+/* The readings' names and verdicts take up width in a wide window, and height in a narrow one. */
+@container (min-width: 861px) {
+  .stage { --widest: calc((100cqw - 13rem) / var(--hooks)) }
+}
+
+@container (max-width: 860px) {
+  .stage { --spare-height: calc(100dvh - 450px) }
 }
 
 /* On a phone, a long line of bells would be too small to read, so the mat has two. */
