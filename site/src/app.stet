@@ -7,6 +7,7 @@ import ./rules/puzzle { Puzzle }
 import ./saved
 import ./sound/speaker { BrowserSpeaker, Speaker }
 import ./views/board { Board }
+import ./views/dead_end { DeadEnd }
 
 with Speaker = BrowserSpeaker {}
 
@@ -63,12 +64,4 @@ view AnotherRack(like: Puzzle, label: Str) {
   >
     {label}<Icon name={icons.arrow_right}/>
   </button>
-}
-
-view DeadEnd() {
-  <main class="flow narrow dark">
-    <h1>"There are no bells here"</h1>
-    <p>"This link doesn't lead to a rack. Part of it may have been lost when it was copied."</p>
-    <p><a class="button primary" href="/">"Go to the racks"</a></p>
-  </main>
 }
