@@ -69,7 +69,7 @@ pub fn cast(answer: Pair, edit rng: Rng) -> Rack {
   rng.shuffle(edit bells)
 
   // Nobody wants a puzzle that's already in order.
-  if bells == answer.bells() { bells.swap(0, 1) }
+  if bells == answer.bells() { bells.push(bells.remove(0)) }
   Rack { answer, hook_count, bells }
 }
 

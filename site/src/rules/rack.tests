@@ -69,3 +69,7 @@ test "they're the pairs that trying every way to hang the bells finds" (
   rack = rack_with_decoy(answer.middle, answer.edge)
   expect listing(rack) == pairs_by_trial(rack.bells, rack.hook_count)
 }
+
+test "the bells don't start in the answer's order even when the first two are twins" {
+  expect faces(rack_of("eel", "ooh", each(0..40))) != ["eo", "eo", "hl"]
+}
