@@ -39,7 +39,7 @@ capes capon capos carat carbs cards cared carer cares caret cargo carny carol ca
 carts carve cased cases casks caste casts catch cater catty caulk cause caved caves cavil cease
 cedar ceded cedes cello cells cents chafe chaff chain chair chalk champ chant chaos chaps chard
 charm chars chart chary chase chasm chats cheap cheat check cheek cheep cheer chefs chemo chess
-chest chews chewy chick chide chief child chili chill chime chimp china chink chino chins chips
+chest chews chewy chick chide chief child chili chill chime chimp china chino chins chips
 chirp chits chive chock choir choke chomp chops chord chore chose chuck chugs chump chums chunk
 churl churn chute cider cigar cilia cinch circa cited cites civet civic civil clack claim clamp
 clams clang clank clans claps clash clasp class claws clays clean clear cleat clefs cleft clerk
@@ -96,7 +96,7 @@ furls furor furry furze fused fuses fussy fusty futon fuzzy gabby gable gaffe ga
 gaits galas gales galls gamed gamer games gamey gamin gamma gamut gangs gaols gaped gapes garbs
 gases gasps gassy gated gates gator gaudy gauge gaunt gauze gauzy gavel gawks gawky gazed gazes
 gears gecko geeks geeky geese gelds gelid genes genie genii genre gents genus geode germs getup
-ghost ghoul giant gibed gibes giddy gifts gilds gills gimme gipsy girds girls girly girth gismo
+ghost ghoul giant gibed gibes giddy gifts gilds gills gimme girds girls girly girth gismo
 given giver gives gizmo glade gland glare glass glaze gleam glean glees glens glide glint glitz
 gloat globe globs gloom gloop glory gloss glove glows glued glues gluey gluts glyph gnarl gnash
 gnats gnaws gnome goads goals goats godly going golds golem golfs golly goner gongs gonna gonzo
@@ -175,7 +175,7 @@ pasta paste pasts pasty patch pates paths patio patsy patty pause paved paver pa
 payee payer peace peach peaks peaky peals pearl pears peats peaty pecan pecks pedal peeks peels
 peeps peers peeve pekoe pelts penal pence penne penny peons peony peppy perch peril perks perky
 perms pesky pesos pesto pests petal petit petty phase phial phlox phone phony photo piano picks
-picky picot piece piers piety piggy pigmy pikes pilaf piled piles pills pilot pinch pined pines
+picky picot piece piers piety piggy pikes pilaf piled piles pills pilot pinch pined pines
 piney pings pinks pinky pinto pints pinup pious piped piper pipes pipit pique pitas pitch piths
 pithy piton pivot pixel pixie pizza place plaid plain plait plane plank plans plant plash plasm
 plate plays plaza plead pleas pleat plied plier plies plods plonk plops plots plows ploys pluck

@@ -74,7 +74,7 @@ cervix chafed chafes chaffs chains chairs chaise chalet chalks chalky champs cha
 chants chanty chapel chards charge charms charts chased chaser chases chasms chaste chatty cheats
 checks cheeks cheeky cheeps cheers cheery cheese cheesy cheque cherry cherub chests chewed chewer
 chichi chicks chicle chided chides chiefs chilis chilli chills chilly chimed chimes chimps chinas
-chinks chintz chirps chirpy chisel chitin chives chocks choice choirs choked choker chokes choler
+chintz chirps chirpy chisel chitin chives chocks choice choirs choked choker chokes choler
 chomps choose choosy choppy choral chords chorea chores chorus chosen chrism chrome chubby chucks
 chukka chummy chumps chunks chunky church churls churns chutes cicada ciders cigars cinder cinema
 cipher circle circus cirrus cities citing citric citron citrus civets civics clacks claims clammy
@@ -95,7 +95,7 @@ course courts cousin covens covers covert covets coveys coward cowboy cowers cow
 coypus cozier cozily crabby cracks cradle crafts crafty craggy cramps craned cranes cranks cranky
 cranny crated crater crates cravat craved craven craves crawls crawly crayon crazed crazes creaks
 creaky creams creamy crease create creche credit credos creeds creeks creels creeps creepy creole
-crepes crests cretin crewed crewel cricks criers crimes crimps cringe crises crisis crisps crispy
+crepes crests crewed crewel cricks criers crimes crimps cringe crises crisis crisps crispy
 critic croaks croaky crocks crocus crofts crones crooks croons crotch crouch croups crowds crowed
 crowns cruder cruets cruise crumbs crumby crummy crunch crusts crusty crutch cruxes crying crypts
 cubing cubism cubist cubits cuboid cuckoo cuddle cuddly cudgel cuffed culled cumins cupful cupids
