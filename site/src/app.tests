@@ -26,7 +26,9 @@ test "a tap hangs a bell, and another swaps its letters, on the bell and in the 
 test "a bell goes to the hook that was chosen, and the one after it to the first that's free" {
   tab = open_tab("/")
   tab.click("Use hook 3 next")
+  expect tab.name_of(css(".vacancy[aria-pressed=true]")) == "Use hook 3 next"
   tab.click("Hang G and T")
+  expect tab.name_of(css(".vacancy[aria-pressed=true]")) == "Use hook 1 next"
   tab.click("Hang A and O")
   expect readings(tab) == "A·G O·T"
 }
@@ -52,6 +54,7 @@ test "a full row is told which of its readings are words" {
   spell(tab, middle, edge)
   expect status(tab) == expected
   expect tab.texts(css(".verdict")).join(", ") == verdicts
+  expect tab.texts(css(".word .verdict")) == tab.texts(css(".verdict", text: "a word"))
 }
 
 test "a pair that the rack wasn't cast from is accepted too" {

@@ -75,3 +75,11 @@ test "a rack can be solved when the saved progress is damaged, or can't be saved
   spell(tab, "CAT", "DOG")
   expect status(tab) == "CAT and DOG ring true." and tab.is_visible("Next rack")
 }
+
+test "hints still help on a rack whose pairs have all been found" {
+  tab = open_tab("/")
+  spell(tab, "CAT", "DOG")
+  tab.click("Clear")
+  tab.click("Hint")
+  expect readings(tab) == "C·· D··"
+}

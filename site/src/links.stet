@@ -22,7 +22,7 @@ pub fn puzzle_at(code: Str, clue: Str, wants_decoy: Bool) -> Puzzle? {
 }
 
 pub fn go_to_random_rack(length: Length, wants_decoy: Bool, current: Puzzle) {
-  ideas = themes.ideas(length).filter(idea => not idea.answer.is_same_as(current.rack.answer))
+  ideas = themes.ideas_besides(current.rack.answer, length)
   idea = ideas[Random.below(ideas.size)]
   router.push(address_of(idea.answer, idea.clue, wants_decoy))
 }

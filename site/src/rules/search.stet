@@ -20,8 +20,7 @@ pub fn candidates(bells: [Bell], listed: [Text]) -> List<Pair> {
 
   claim every found in result { is_candidate(bells, found.middle, found.edge) }
 
-  // Most words have a letter that's on no bell. Leaving those out makes this a thousand times
-  // faster.
+  // Most words have a letter that's on no bell, and without those there are far fewer pairs to try.
   spellable = listed.filter(word => has_letters_of(bells, word))
   spellable.flat_map(middle => partners(bells, middle, spellable))
 }

@@ -66,7 +66,7 @@ pub data Idea { answer: Pair, clue: Text }
 
 // Every pair of words of this length from one family. A bell with one letter twice would leave
 // nothing to decide, so those that need one are left out.
-pub fn ideas(length: Length) -> List<Idea> {
+fn ideas(length: Length) -> List<Idea> {
   var found = List<Idea>()
   for theme in Theme.all {
     members = theme.members.words().list().filter(word => word.size == length)
@@ -81,4 +81,8 @@ pub fn ideas(length: Length) -> List<Idea> {
   }
 
   found
+}
+
+pub fn ideas_besides(played: Pair, length: Length) -> List<Idea> {
+  ideas(length).filter(idea => not idea.answer.is_same_as(played))
 }

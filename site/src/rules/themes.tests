@@ -9,3 +9,8 @@ test "there are plenty of ideas of each length" {
   expect ideas(length).size > 150
   expect ideas(length).all(idea => idea.answer.middle.size == length)
 }
+
+test "the pair that was just played isn't offered again, either way round" {
+  first = ideas(4)[0].answer
+  expect ideas_besides(each(first, first.turned()), 4) == ideas(4)[1..]
+}

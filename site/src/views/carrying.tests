@@ -27,6 +27,8 @@ test "a bell comes down on the mat, and stays put if it's dropped anywhere else"
   spell(tab, "C", "D")
   wait(1s)
   tab.drag("Turn C and D on hook 1", css("h1"))
+  wait(1s)
+  tab.drag("Hang A and O", css("h1"))
   expect readings(tab) == "C·· D··"
   wait(1s)
   tab.drag("Turn C and D on hook 1", css(".mat"))

@@ -66,3 +66,9 @@ test "trying the rack that's already open closes the dialog" {
     tab.click("Make the link")
   }
 }
+
+test "the form owns up if a decoy was asked for and none was added" {
+  plain = Puzzle(Pair { middle: "cat", edge: "dog" }, "", false).rack
+  expect summary(plain, true)
+    == "These bells ring 1 pair of words. No decoy passed the check, so there's none."
+}

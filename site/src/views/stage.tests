@@ -1,11 +1,9 @@
-import test_tabs { BrowserTab, css, open_tab, wait }
+import test_tabs { BoundingBox, css, open_tab, wait }
 import ../helpers { spell }
 
 with test_tabs
 
-fn centers(tab: BrowserTab, selector: Str) -> List<F64> {
-  tab.bounding_boxes(css(selector)).map(box => box.x + box.width / 2.0).sorted()
-}
+fn center(box: BoundingBox) -> F64 { box.x + box.width / 2.0 }
 
 test "the largest rack fits the window, with each letter below its bell" {
   set_time_limit(120s)
@@ -17,8 +15,10 @@ test "the largest rack fits the window, with each letter below its bell" {
     tab.resize(width, height)
     wait(1s)
     expect not tab.overflows_horizontally(css("main"))
-    (bells, tiles) = (centers(tab, ".hung"), centers(tab, ".edge .tile"))
-    for hook in 0..6 { expect (bells[hook] - tiles[hook]).abs() < 1.5 }
+    for hook, tile in tab.bounding_boxes(css(".edge .tile")) {
+      bell = tab.bounding_box(css(".bell[aria-label$='hook {hook + 1}']"))
+      expect (center(bell) - center(tile)).abs() < 1.5
+    }
   }
 }
 
@@ -26,4 +26,20 @@ test "a long clue without spaces doesn't widen the page" {
   tab = open_tab("/?bells=nssjba&clue={"W".repeat(500)}")
   tab.resize(390, 800)
   expect not tab.overflows_horizontally(css("main"))
+}
+
+test "loose bells lie on the mat, and none covers another" {
+  tab = open_tab("/?rack=22")
+  for width in [320, 390, 1366] {
+    tab.resize(width, 800)
+    wait(1s)
+    (mat, bells) = (tab.bounding_box(css(".mat")), tab.bounding_boxes(css(".bell")))
+    for index, bell in bells {
+      expect mat.x <= bell.x and bell.x + bell.width <= mat.x + mat.width
+      expect mat.y <= bell.y and bell.y + bell.height <= mat.y + mat.height
+      for other in bells[..index] {
+        expect other.x + other.width <= bell.x or other.y + other.height <= bell.y + 2.0
+      }
+    }
+  }
 }
