@@ -31,7 +31,8 @@ pub fn Row.new(take rack: Rack) -> Row {
 // The bell as the player has turned it.
 pub fn Row.bell(self, id: Int) -> Bell {
   require 0 <= id < @rack.bells.size
-  claim @rack.bells[id].bears(result.middle, result.edge)
+  spec cast = @rack.bells[id]
+  claim result == cast or result == Bell { middle: cast.edge, edge: cast.middle }
 
   if @turns[id] { @rack.bells[id].turned() } else { @rack.bells[id] }
 }
