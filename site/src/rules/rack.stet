@@ -94,22 +94,33 @@ pub fn Rack.offer_decoy(edit self, decoy: Bell, at: Int) -> Bool {
 }
 
 const common_letters = "aeioustrnldhmpcbgw"
+const rare_letters = "fkvyjxzq"
 
 // Adds the first decoy that passes the check. If none does, the rack is left as it is.
 pub fn Rack.add_decoy(edit self, edit rng: Rng) {
   require @decoy is none
 
-  // A decoy is more tempting if it can take a real bell's place in one of the two words.
-  var offers = List<Bell>()
-  for real in (@answer.middle + @answer.edge).bytes {
-    for other in common_letters.bytes {
-      if other != real { offers.push(bell.cast(real, other)) }
+  // A decoy is most tempting if it can take a real bell's place in one of the two words. Some
+  // racks make a new pair with nearly any such bell, and have to settle for a plainer one.
+  own_letters = @answer.middle + @answer.edge
+  tempting = shuffled_bells(own_letters, common_letters, edit rng)
+  at = rng.below(@bells.size + 1)
+  plainer = shuffled_bells(own_letters, rare_letters, edit rng)
+  plainest = shuffled_bells(rare_letters, rare_letters, edit rng)
+  for offer in tempting + plainer + plainest {
+    if @offer_decoy(offer, at) { return }
+  }
+}
+
+// Every bell that has one letter from each of these, unless that's the same letter twice.
+fn shuffled_bells(letters: Str, other_letters: Str, edit rng: Rng) -> List<Bell> {
+  var bells = List<Bell>()
+  for one in letters.bytes {
+    for other in other_letters.bytes {
+      if other != one { bells.push(bell.cast(one, other)) }
     }
   }
 
-  rng.shuffle(edit offers)
-  at = rng.below(@bells.size + 1)
-  for offer in offers {
-    if @offer_decoy(offer, at) { return }
-  }
+  rng.shuffle(edit bells)
+  bells
 }

@@ -73,3 +73,9 @@ test "they're the pairs that trying every way to hang the bells finds" (
 test "the bells don't start in the answer's order even when the first two are twins" {
   expect faces(rack_of("eel", "ooh", each(0..40))) != ["eo", "eo", "hl"]
 }
+
+test "a rack that turns down every decoy with common letters gets one with a rare letter" {
+  tricky = rack_with_decoy("spas", "peel")
+  expect tricky.decoy is not none
+  expect pairs_by_trial(tricky.bells, 4) == pairs_by_trial(rack_of("spas", "peel").bells, 4)
+}
