@@ -7,6 +7,10 @@ pub data Puzzle { rack: Rack, clue: Text }
 
 // The jumble and the decoy come from the words, so everyone gets the same rack, every time.
 pub fn Puzzle.new(answer: Pair, clue: Str, wants_decoy: Bool) -> Puzzle {
+  claim succeeds == rack.is_answer(answer)
+  claim if succeeds { result.rack.answer == answer and result.clue == clue }
+  claim if succeeds and not wants_decoy { result.rack.decoy is none }
+
   var seed: u64 = 0
   for byte in (answer.middle + answer.edge).bytes { seed = seed *% 31 +% u64(byte) }
 

@@ -16,10 +16,26 @@ pub type Rack {
   // The bell that doesn't belong, if there's one.
   pub readonly decoy: Int? = none,
 }
+  // The answer is two different words from the list, with a letter for each hook.
+  claim is_answer(@answer) and @answer.middle.size == @hook_count
+  // Apart from the decoy, the bells are those of the answer, and there are no others.
+  claim match @decoy {
+    none => is_permutation(@bells, @answer.bells())
+    some(id) =>
+      0 <= id < @bells.size and is_permutation(@bells[..id] + @bells[id + 1..], @answer.bells())
+  }
+  claim @bells.size == @hook_count + if @decoy is none { 0 } else { 1 }
   // The decoy has no place in any pair of words that the bells could ring.
   claim if @decoy is some(id) {
     0 <= id < @bells.size and has_no_place(@bells[id], @bells, words.of_length(@hook_count))
   }
+
+pub spec fn is_answer(pair: Pair) -> Bool {
+  words.is_listed(pair.middle)
+    and words.is_listed(pair.edge)
+    and pair.middle.size == pair.edge.size
+    and pair.middle != pair.edge
+}
 
 pub spec fn has_no_place(decoy: Bell, bells: [Bell], listed: [Text]) -> Bool {
   every middle in listed {
@@ -51,14 +67,13 @@ fn Rack.has_bells_for(self, pair: Pair) -> Bool {
 
 // Casts a bell for each position in the two words, and jumbles them.
 pub fn cast(answer: Pair, edit rng: Rng) -> Rack {
-  claim if succeeds {
-    result.answer == answer and result.hook_count == answer.middle.size
+  claim succeeds == is_answer(answer)
+  claim if succeeds { result.answer == answer and result.decoy is none }
+
+  if not words.is_all_letters(answer.middle) or not words.is_all_letters(answer.edge) {
+    fail Refusal.not_letters
   }
 
-  claim if succeeds { is_permutation(result.bells, answer.bells()) }
-
-  letters = answer.middle + answer.edge
-  if not letters.bytes.all(byte => byte is 'a'..='z') { fail Refusal.not_letters }
   hook_count = Length.of(answer.middle.size) else fail Refusal.wrong_length
   if answer.edge.size != hook_count { fail Refusal.different_lengths }
   if answer.middle == answer.edge { fail Refusal.same_word }
@@ -99,6 +114,7 @@ const rare_letters = "fkvyjxzq"
 // Adds the first decoy that passes the check. If none does, the rack is left as it is.
 pub fn Rack.add_decoy(edit self, edit rng: Rng) {
   require @decoy is none
+  claim @answer == old @answer
 
   // A decoy is most tempting if it can take a real bell's place in one of the two words. Some
   // racks make a new pair with nearly any such bell, and have to settle for a plainer one.

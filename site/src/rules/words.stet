@@ -5,25 +5,44 @@ pub const longest = 6
 
 pub type Length = Int where shortest <= it <= longest
 
-const three_letters = split(three_file)
-const four_letters = split(four_file)
-const five_letters = split(five_file)
-const six_letters = split(six_file)
+type WordList { length: Int, words: List<Text> }
+  claim every word in @words { word.size == @length and is_all_letters(word) }
+
+const three_letters = WordList(three_file, 3)
+const four_letters = WordList(four_file, 4)
+const five_letters = WordList(five_file, 5)
+const six_letters = WordList(six_file, 6)
 
 const three_file: Str = embed "lists/three.txt"
 const four_file: Str = embed "lists/four.txt"
 const five_file: Str = embed "lists/five.txt"
 const six_file: Str = embed "lists/six.txt"
 
-fn split(file: Str) -> List<Text> { file.words().list().map(word => Text(word)) }
+// Only the build calls this, so a word that doesn't belong in its list stops the build.
+fn WordList.new(file: Str, length: Int) -> WordList {
+  words = file.words().list().map(word => Text(word))
+  if words.first_where(word => word.size != length or not is_all_letters(word)) is some(word) {
+    panic("`{word}` isn't {length} lower-case letters")
+  }
+
+  WordList { length, words }
+}
+
+pub fn is_all_letters(text: Str) -> Bool { text.bytes.all(byte => byte is 'a'..='z') }
 
 pub fn of_length(length: Length) -> [Text] {
+  claim every word in result { word.size == length and is_all_letters(word) }
+
   match length {
-    3 => three_letters
-    4 => four_letters
-    5 => five_letters
-    else => six_letters
+    3 => three_letters.words
+    4 => four_letters.words
+    5 => five_letters.words
+    else => six_letters.words
   }
+}
+
+pub spec fn is_listed(word: Str) -> Bool {
+  shortest <= word.size <= longest and of_length(word.size).has(word)
 }
 
 // Returns the listed word that has exactly these letters.
@@ -32,4 +51,8 @@ pub fn find(letters: [u8]) -> Text? {
   of_length(length).first_where(word => word.bytes == letters)
 }
 
-pub fn has(word: Str) -> Bool { find(word.bytes) is not none }
+pub fn has(word: Str) -> Bool {
+  claim result == is_listed(word)
+
+  find(word.bytes) is not none
+}
