@@ -1,6 +1,7 @@
 // A rack is one puzzle: a set of bells, and a hook for each letter of the words that they spell.
 import random { Rng }
 import ./bell { Bell }
+import ./fitting { can_ring }
 import ./pair { Pair }
 import ./search
 import ./words { Length }
@@ -25,6 +26,8 @@ pub type Rack {
       0 <= id < @bells.size and is_permutation(@bells[..id] + @bells[id + 1..], @answer.bells())
   }
   claim @bells.size == @hook_count + if @decoy is none { 0 } else { 1 }
+  // Every rack can be solved.
+  claim can_ring(@bells, @answer)
   // The decoy has no place in any pair of words that the bells could ring.
   claim if @decoy is some(id) {
     0 <= id < @bells.size and has_no_place(@bells[id], @bells, words.of_length(@hook_count))
@@ -51,18 +54,38 @@ pub fn Rack.ids(self) -> List<Int> { List.filled_by(@bells.size, id => id) }
 
 // Every pair that the bells can ring, each one way round only.
 pub fn Rack.pairs(self) -> List<Pair> {
-  search.candidates(@bells, words.of_length(@hook_count))
-    .filter(pair => pair.middle < pair.edge and @has_bells_for(pair))
-}
-
-fn Rack.has_bells_for(self, pair: Pair) -> Bool {
-  var unused = @bells
-  for needed in pair.bells() {
-    at = unused.find_where(it => it.bears(needed.middle, needed.edge)) else return false
-    unused.remove(at)
+  spec listed = words.of_length(@hook_count)
+  claim every found in result {
+    listed.has(found.middle) and listed.has(found.edge) and can_ring(@bells, found)
   }
 
-  true
+  claim every middle in listed {
+    every edge in listed {
+      if can_ring(@bells, Pair { middle, edge }) {
+        result.has(Pair { middle, edge }) or result.has(Pair { middle: edge, edge: middle })
+      }
+    }
+  }
+
+  // None is counted twice.
+  claim every later in 0..result.size {
+    every earlier in 0..later { not result[earlier].is_same_as(result[later]) }
+  }
+
+  prove every middle in listed {
+    every edge in listed {
+      if can_ring(@bells, Pair { middle, edge }) {
+        can_ring(@bells, Pair { middle: edge, edge: middle })
+          and search.is_candidate(@bells, middle, edge)
+          and search.is_candidate(@bells, edge, middle)
+      }
+    }
+  } by {
+    fitting.rings_either_way(@bells, Pair { middle, edge })
+  }
+
+  search.candidates(@bells, words.of_length(@hook_count))
+    .filter(pair => pair.middle <= pair.edge and fitting.find_way(@bells, pair) is not none)
 }
 
 // Casts a bell for each position in the two words, and jumbles them.
@@ -85,6 +108,7 @@ pub fn cast(answer: Pair, edit rng: Rng) -> Rack {
 
   // Nobody wants a puzzle that's already in order.
   if bells == answer.bells() { bells.push(bells.remove(0)) }
+  proof fitting.rings_in_any_order(bells, answer)
   Rack { answer, hook_count, bells }
 }
 
@@ -103,6 +127,7 @@ pub fn Rack.offer_decoy(edit self, decoy: Bell, at: Int) -> Bool {
   bells.insert(at, decoy)
   candidates = search.candidates(bells, words.of_length(@hook_count))
   if candidates.any(pair => pair.has_place_for(decoy)) { return false }
+  proof fitting.rings_with_one_more(@bells, at, decoy, @answer)
   @bells = bells
   @decoy = at
   true

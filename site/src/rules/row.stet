@@ -1,8 +1,11 @@
 // How the player has hung a rack's bells, and what they spell.
 import ./bell { Bell, Zone }
+import ./fitting
 import ./pair { Pair }
 import ./rack { Rack }
 import ./words
+
+part proofs/row
 
 pub type Row {
   pub readonly rack: Rack,

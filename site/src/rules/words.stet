@@ -7,6 +7,7 @@ pub type Length = Int where shortest <= it <= longest
 
 type WordList { length: Int, words: List<Text> }
   claim every word in @words { word.size == @length and is_all_letters(word) }
+  claim every i in 1..@words.size { @words[i - 1] < @words[i] }
 
 const three_letters = WordList(three_file, 3)
 const four_letters = WordList(four_file, 4)
@@ -25,6 +26,10 @@ fn WordList.new(file: Str, length: Int) -> WordList {
     panic("`{word}` isn't {length} lower-case letters")
   }
 
+  for i in 1..words.size {
+    if words[i - 1] >= words[i] { panic("`{words[i]}` is repeated, or out of order") }
+  }
+
   WordList { length, words }
 }
 
@@ -32,12 +37,19 @@ pub fn is_all_letters(text: Str) -> Bool { text.bytes.all(byte => byte is 'a'..=
 
 pub fn of_length(length: Length) -> [Text] {
   claim every word in result { word.size == length and is_all_letters(word) }
+  claim has_no_repeats(result)
 
   match length {
     3 => three_letters.words
     4 => four_letters.words
     5 => five_letters.words
     else => six_letters.words
+  }
+}
+
+pub spec fn has_no_repeats<T: Equal + Exact>(items: [T]) -> Bool {
+  every later in 0..items.size {
+    every earlier in 0..later { items[earlier] != items[later] }
   }
 }
 
