@@ -17,9 +17,7 @@ pub helper game(puzzle: Puzzle, bells: chime) {
 
   pub live solution = @row.solution()
   pub live found = saved.progress.found(puzzle)
-
-  live pairs = puzzle.rack.pairs()
-  pub live unfound = @pairs.filter(pair => not saved.progress.has_found(puzzle, pair))
+  pub live unfound = @row.pairs.filter(pair => not saved.progress.has_found(puzzle, pair))
 
   // Where the next bell goes, unless every hook is taken.
   pub live next_hook = if @chosen_hook is some(hook) and @row.hooks[hook] is none {
@@ -86,10 +84,8 @@ pub helper game(puzzle: Puzzle, bells: chime) {
     @chosen_hook = none
   }
 
-  // Hints lead to a pair that's still to be found, as long as there's one.
   pub fn give_hint() {
-    wanted = if @unfound.is_empty() { @pairs } else { @unfound }
-    id = hint.give(edit @row, wanted) else return
+    id = hint.give(edit @row, @found) else return
     saved.note_hint(puzzle)
     strike(id, :middle)
     after_move()

@@ -34,7 +34,7 @@ pub helper keyboard(play: game) {
     move = @listener.press(key, if is_hanging { commands } else { row_commands }) else return
     match (move, focused) {
       (:take_back, _) => play.take_back()
-      (:hint, _) => if play.solution is none { play.give_hint() }
+      (:hint, _) => play.give_hint()
       (:left, some(id)) => play.shift(id, -1)
       (:right, some(id)) => play.shift(id, 1)
       (:turn, some(id)) => play.turn(id)

@@ -43,3 +43,10 @@ test "keys leave the bells alone while the guide is open" {
   expect after(tab, "c ? escape") == "··· ···" and tab.count(role(:dialog)) == 0
   expect after(tab, "c") == "C·· D··"
 }
+
+test "a question mark leaves a solved row alone, though the rack hides another pair" {
+  tab = open_tab("/?rack=4")
+  expect after(tab, "w a r m") == "WARM COLD"
+  expect after(tab, "?") == "WARM COLD"
+  expect after(tab, "backspace ?") == "WOR· CAL·"
+}

@@ -1,38 +1,114 @@
 // A hint puts one bell right, and keeps as much of the player's own work as it can.
 import ./bell { Bell }
+import ./fitting
 import ./pair { Pair }
+import ./rack { Rack }
 import ./row { Row }
 
-// Hangs a bell toward one of the `wanted` pairs, which the rack has to be able to ring. Returns the
-// bell, or none if there's nothing to put right.
-pub fn give(edit row: Row, wanted: [Pair]) -> Int? {
-  goal = try closest(row, wanted)
-  hook = try hooks(row).first_where(hook => not is_right(row, goal, hook))
-  id = bell_for(row, goal, hook) else panic("the rack can't ring the pair that's wanted")
+part proofs/hint
+
+// Hangs a bell toward a pair that isn't among those `found`, as long as there's one. Returns the
+// bell, or none if the row is already solved.
+pub fn give(edit row: Row, found: [Pair]) -> Int? {
+  claim never panics
+  claim (result is none) == ((old row).solution() is not none)
+  claim if result is none { row == old row }
+  claim row.rack == old row.rack
+  claim if result is some(id) {
+    any goal: Pair {
+      is_wanted(row.rack, found, goal) and is_step(old row, row, goal, id) and every other: Pair {
+        if is_wanted(row.rack, found, other) {
+          count_right(old row, other) <= count_right(old row, goal)
+        }
+      }
+    }
+  }
+
+  if row.solution() is not none { return none }
+  goal = closest(row, goals(row, found))
+  prove if hooks(row).all(hook => is_right(row, goal, hook)) { row.rings(goal.middle, goal.edge) }
+  hook = hooks(row).first_where(hook => not is_right(row, goal, hook)) else never
+  id = bell_for(row, goal, hook)
   row.hang(id, hook)
   if not is_right(row, goal, hook) { row.turn(id) }
   id
 }
 
+// The bell now gives the goal's letters on a hook that didn't, and what was right is still right.
+spec fn is_step(before: Row, after: Row, goal: Pair, id: Int) -> Bool {
+  (any hook, held in after.hooks {
+    held == id and is_right(after, goal, hook) and not is_right(before, goal, hook)
+  })
+    and every hook in 0..before.hooks.size {
+      if is_right(before, goal, hook) { is_right(after, goal, hook) }
+    }
+}
+
+spec fn is_wanted(rack: Rack, found: [Pair], goal: Pair) -> Bool {
+  rack.rings(goal) and (not goal.is_among(found) or are_all_found(rack, found))
+}
+
+spec fn are_all_found(rack: Rack, found: [Pair]) -> Bool {
+  every pair: Pair {
+    if rack.rings(pair) { pair.is_among(found) }
+  }
+}
+
+// The pairs that a hint may lead to, each both ways round.
+fn goals(row: Row, found: [Pair]) -> List<Pair> {
+  claim never panics
+  claim not result.is_empty()
+  claim every goal in result { is_wanted(row.rack, found, goal) }
+  claim every goal: Pair {
+    if is_wanted(row.rack, found, goal) { result.has(goal) }
+  }
+
+  proof { unfold row.rack.rings_just(row.pairs) }
+  prove row.rack.rings(row.rack.answer)
+  unfound = row.pairs.filter(pair => not pair.is_among(found))
+  prove unfound.is_empty() == are_all_found(row.rack, found)
+  wanted = if unfound.is_empty() { row.pairs } else { unfound }
+  prove every pair in row.pairs { row.rack.rings(pair.turned()) } by {
+    fitting.rings_either_way(row.rack.bells, pair)
+  }
+
+  prove every goal: Pair {
+    if is_wanted(row.rack, found, goal) { wanted.has(goal) or wanted.has(goal.turned()) }
+  }
+
+  wanted.flat_map(pair => [pair, pair.turned()])
+}
+
 // A tie goes to the pair that the rack was cast from, since that's the one that its clue is about.
-fn closest(row: Row, wanted: [Pair]) -> Pair? {
+fn closest(row: Row, goals: [Pair]) -> Pair {
+  proved require not goals.is_empty(), every goal in goals { row.rack.rings(goal) }
+  claim never panics
+  claim goals.has(result)
+  claim every other in goals { count_right(row, other) <= count_right(row, result) }
+
   answer = row.rack.answer
-  wanted
-    .flat_map(pair => [pair, pair.turned()])
-    .max_by(
-      pair => (
-        hooks(row).count(hook => is_right(row, pair, hook)),
-        pair.is_same_as(answer),
-        pair == answer,
-      )
-    )
+  goals.max_by(pair => (count_right(row, pair), pair.is_same_as(answer), pair == answer)) else never
 }
 
 // Two bells may bear the same letters, so this leaves alone any that's already right.
-fn bell_for(row: Row, goal: Pair, hook: Int) -> Int? {
+fn bell_for(row: Row, goal: Pair, hook: Int) -> Int {
+  proved require row.rack.rings(goal), 0 <= hook < row.hooks.size, not is_right(row, goal, hook)
+  claim never panics
+  claim 0 <= result < row.rack.bells.size
+    and row.bell(result).bears(goal.middle[hook], goal.edge[hook])
+  claim every at, held in row.hooks { held != result or not is_right(row, goal, at) }
+
+  proof a_bell_is_spare(row, goal, hook)
   spare = row.rack.ids().filter(id => not (row.hook_of(id) is some(at) and is_right(row, goal, at)))
-  fitting = spare.filter(id => row.bell(id).bears(goal.middle[hook], goal.edge[hook]))
-  fitting.max_by(id => row.hook_of(id) == hook)
+  fits = spare.filter(id => row.bell(id).bears(goal.middle[hook], goal.edge[hook]))
+  fits.max_by(id => row.hook_of(id) == hook) else never
+}
+
+fn count_right(row: Row, goal: Pair) -> Int {
+  require goal.middle.size == row.hooks.size, goal.edge.size == row.hooks.size
+  claim never panics
+
+  hooks(row).count(hook => is_right(row, goal, hook))
 }
 
 fn is_right(row: Row, goal: Pair, hook: Int) -> Bool {

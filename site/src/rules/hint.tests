@@ -5,25 +5,45 @@ fn readings(row: Row) -> Text { "{shown(row.reading(:middle))} {shown(row.readin
 
 test "on an empty row, hints spell out the pair that the rack was cast from" {
   var row = Row(rack_of("warm", "cold"))
-  wanted = row.rack.pairs()
   for expected in ["w... c...", "wa.. co..", "war. col.", "warm cold"] {
-    expect give(edit row, wanted) is not none
+    expect give(edit row, []) is not none
     expect readings(row) == expected
   }
 
-  expect give(edit row, wanted) is none
+  expect give(edit row, []) is none
 }
 
 test "a hint follows the player toward another pair, and the other way round" {
   var row = Row(rack_of("warm", "cold"))
   spell(edit row, "ca", "wo")
-  _ = give(edit row, row.rack.pairs())
+  _ = give(edit row, [])
   expect readings(row) == "cal. wor."
 }
 
-test "there's no hint when nothing is wanted" {
+test "a hint leads away from a pair that's been found, however near the row is to it" {
   var row = Row(rack_of("warm", "cold"))
-  expect give(edit row, []) is none and readings(row) == ".... ...."
+  spell(edit row, "war", "col")
+  for _ in 0..2 { _ = give(edit row, [Pair { middle: "cold", edge: "warm" }]) }
+  expect readings(row) == "word calm"
+}
+
+test "a solved row is left alone, even with another pair still to find" {
+  var row = Row(rack_of("warm", "cold"))
+  spell(edit row, "warm", "cold")
+  expect give(edit row, [row.rack.answer]) is none and readings(row) == "warm cold"
+}
+
+test "a bell that's on the right hook is turned, though it has a twin" {
+  var row = Row(rack_of("murmur", "tartar"))
+  twins = row.rack.ids().filter(id => row.bell(id).bears('m', 't'))
+  twin = twins[each(0, 1)]
+  row.hang(twin, 0)
+  second = row.rack.ids().first_where(id => row.bell(id).bears('u', 'a')) else panic("no bell")
+  row.hang(second, 1)
+  row.turn(second)
+  row.turn(twin)
+  expect readings(row) == "tu.... ma...."
+  expect give(edit row, []) == twin and readings(row) == "mu.... ta...."
 }
 
 fn expect_hints_to_solve(take rack: Rack, moves: [(u8, u8, Bool)]) {
@@ -34,8 +54,7 @@ fn expect_hints_to_solve(take rack: Rack, moves: [(u8, u8, Bool)]) {
     if is_turned { row.turn(id) }
   }
 
-  wanted = row.rack.pairs()
-  for _ in row.hooks { _ = give(edit row, wanted) }
+  for _ in row.hooks { _ = give(edit row, []) }
   expect row.solution() is not none
 }
 

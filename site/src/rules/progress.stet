@@ -22,7 +22,7 @@ fn Progress.record(self, puzzle: Puzzle) -> Record { @records.get(puzzle.name())
 pub fn Progress.found(self, puzzle: Puzzle) -> List<Pair> { @record(puzzle).found }
 
 pub fn Progress.has_found(self, puzzle: Puzzle, pair: Pair) -> Bool {
-  @found(puzzle).any(earlier => earlier.is_same_as(pair))
+  pair.is_among(@found(puzzle))
 }
 
 pub fn Progress.note_pair(edit self, puzzle: Puzzle, pair: Pair) {

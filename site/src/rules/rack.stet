@@ -52,40 +52,45 @@ pub spec fn has_no_place(decoy: Bell, bells: [Bell], listed: [Text]) -> Bool {
 
 pub fn Rack.ids(self) -> List<Int> { List.filled_by(@bells.size, id => id) }
 
-// Every pair that the bells can ring, each one way round only.
-pub fn Rack.pairs(self) -> List<Pair> {
-  spec listed = words.of_length(@hook_count)
-  claim every found in result {
-    listed.has(found.middle) and listed.has(found.edge) and can_ring(@bells, found)
-  }
+// Both words are listed, and some way of hanging the bells spells them.
+pub spec fn Rack.rings(self, pair: Pair) -> Bool {
+  listed = words.of_length(@hook_count)
+  listed.has(pair.middle) and listed.has(pair.edge) and can_ring(@bells, pair)
+}
 
-  claim every middle in listed {
-    every edge in listed {
-      if can_ring(@bells, Pair { middle, edge }) {
-        result.has(Pair { middle, edge }) or result.has(Pair { middle: edge, edge: middle })
-      }
+// These are all of the pairs that the bells can ring, and each is there once, one way round.
+pub spec fn Rack.rings_just(self, pairs: [Pair]) -> Bool {
+  opaque
+  (every pair in pairs { @rings(pair) })
+    and (every pair: Pair {
+      if @rings(pair) { pairs.has(pair) or pairs.has(pair.turned()) }
+    })
+    and every later in 0..pairs.size {
+      every earlier in 0..later { not pairs[earlier].is_same_as(pairs[later]) }
     }
-  }
+}
 
-  // None is counted twice.
-  claim every later in 0..result.size {
-    every earlier in 0..later { not result[earlier].is_same_as(result[later]) }
-  }
+pub fn Rack.pairs(self) -> List<Pair> {
+  claim never panics
+  claim @rings_just(result)
+  claim result.has(@answer) or result.has(@answer.turned())
 
-  prove every middle in listed {
-    every edge in listed {
-      if can_ring(@bells, Pair { middle, edge }) {
-        can_ring(@bells, Pair { middle: edge, edge: middle })
-          and search.is_candidate(@bells, middle, edge)
-          and search.is_candidate(@bells, edge, middle)
-      }
+  prove every pair: Pair {
+    if @rings(pair) {
+      @rings(pair.turned())
+        and search.is_candidate(@bells, pair.middle, pair.edge)
+        and search.is_candidate(@bells, pair.edge, pair.middle)
     }
   } by {
-    fitting.rings_either_way(@bells, Pair { middle, edge })
+    fitting.rings_either_way(@bells, pair)
   }
 
-  search.candidates(@bells, words.of_length(@hook_count))
-    .filter(pair => pair.middle <= pair.edge and fitting.find_way(@bells, pair) is not none)
+  candidates = search.candidates(@bells, words.of_length(@hook_count))
+  prove every pair: Pair {
+    if @rings(pair) { candidates.has(pair) and candidates.has(pair.turned()) }
+  }
+
+  candidates.filter(pair => pair.middle <= pair.edge and fitting.find_way(@bells, pair) is not none)
 }
 
 // Casts a bell for each position in the two words, and jumbles them.

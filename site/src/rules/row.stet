@@ -9,11 +9,14 @@ part proofs/row
 
 pub type Row {
   pub readonly rack: Rack,
+  // Every pair that solves the row. Finding them takes a search, which is only made once.
+  pub readonly pairs: List<Pair>,
   // Which of the rack's bells is on each hook. The rest are on the mat.
   pub readonly hooks: List<Int?>,
   // For each of the rack's bells, whether its letters have changed notes.
   pub readonly turns: List<Bool>,
 }
+  claim @rack.rings_just(@pairs)
   claim @hooks.size == @rack.hook_count and @turns.size == @rack.bells.size
   claim every held in @hooks {
     if held is some(id) { 0 <= id < @rack.bells.size }
@@ -28,7 +31,8 @@ pub fn Row.new(take rack: Rack) -> Row {
 
   hooks = List<Int?>.filled(rack.hook_count, none)
   turns = List.filled(rack.bells.size, false)
-  Row { rack, hooks, turns }
+  pairs = rack.pairs()
+  Row { rack, pairs, hooks, turns }
 }
 
 // The bell as the player has turned it.

@@ -1,18 +1,19 @@
 part of row
 
-// `Rack.pairs` gives exactly the pairs that a row accepts. This is one half of that.
+// A rack's pairs are exactly those that a row accepts. This is one half of that.
 pub proof fn every_solution_is_counted(row: Row) {
-  claim if row.solution() is some(found) {
-    row.rack.pairs().has(found) or row.rack.pairs().has(found.turned())
-  }
+  claim if row.solution() is some(found) { row.pairs.has(found) or row.pairs.has(found.turned()) }
 
-  if row.solution() is some(found) { prove fitting.is_way(row.hooks, row.rack.bells, found) }
+  if row.solution() is some(found) {
+    unfold row.rack.rings_just(row.pairs)
+    prove fitting.is_way(row.hooks, row.rack.bells, found)
+    prove row.rack.rings(found)
+  }
 }
 
-// This is the other half: the player's own moves lead to each pair that's counted, and to the
-// rack's answer. The page never calls it.
+// This is the other half: the player's own moves lead to each of them. The page never calls it.
 pub fn solve_as(rack: Rack, pair: Pair) -> Row {
-  proved require rack.pairs().has(pair) or pair == rack.answer
+  proved require rack.rings(pair)
   claim never panics
   claim result.rack == rack and result.solution() == pair
 
