@@ -16,9 +16,19 @@ pub fn Pair.word(self, zone: Zone) -> Str {
 pub fn Pair.turned(self) -> Pair { Pair { middle: @edge, edge: @middle } }
 
 // A pair is the same discovery whichever word is in the middle.
-pub fn Pair.is_same_as(self, other: Pair) -> Bool { self == other or self == other.turned() }
+pub fn Pair.is_same_as(self, other: Pair) -> Bool {
+  claim result
+    == ((@middle, @edge) == (other.middle, other.edge)
+      or (@middle, @edge) == (other.edge, other.middle))
 
-pub fn Pair.is_among(self, pairs: [Pair]) -> Bool { pairs.any(other => other.is_same_as(self)) }
+  self == other or self == other.turned()
+}
+
+pub fn Pair.is_among(self, pairs: [Pair]) -> Bool {
+  claim result == (pairs.has(self) or pairs.has(Pair { middle: @edge, edge: @middle }))
+
+  pairs.any(other => other.is_same_as(self))
+}
 
 // The bells that ring this pair, in their order along the row.
 pub fn Pair.bells(self) -> List<Bell> {

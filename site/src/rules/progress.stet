@@ -26,16 +26,41 @@ pub fn Progress.has_found(self, puzzle: Puzzle, pair: Pair) -> Bool {
 }
 
 pub fn Progress.note_pair(edit self, puzzle: Puzzle, pair: Pair) {
+  // No find is lost, and none is listed twice.
+  spec before = (old self).found(puzzle)
+  claim @found(puzzle) == if pair.is_among(before) { before } else { before + [pair] }
+
+  // The first pair earns a star, unless there was a hint, and later ones don't change that.
+  claim @record(puzzle).was_helped == (old self).record(puzzle).was_helped
+  claim @leaves_others_alone(old self, puzzle)
+
   if @has_found(puzzle, pair) { return }
   @records.get_or_insert(puzzle.name(), Record {}).found.push(pair)
 }
 
 pub fn Progress.note_hint(edit self, puzzle: Puzzle) {
+  claim @found(puzzle) == (old self).found(puzzle)
+
+  // A hint never gives a star or takes one away. Before the first pair, it rules one out.
+  claim @standing(puzzle) == (old self).standing(puzzle)
+  claim if @found(puzzle).is_empty() { @record(puzzle).was_helped }
+  claim @leaves_others_alone(old self, puzzle)
+
   edit record = @records.get_or_insert(puzzle.name(), Record {})
   if record.found.is_empty() { record.was_helped = true }
 }
 
+spec fn Progress.leaves_others_alone(self, before: Progress, puzzle: Puzzle) -> Bool {
+  every name: Text {
+    name == puzzle.name() or @records.get(name) == before.records.get(name)
+  }
+}
+
 pub fn Progress.standing(self, puzzle: Puzzle) -> Standing {
+  claim (result == :unsolved) == @found(puzzle).is_empty()
+  claim (result == :solved_unaided)
+    == (not @found(puzzle).is_empty() and not @record(puzzle).was_helped)
+
   record = @record(puzzle)
   if record.found.is_empty() {
     :unsolved

@@ -29,3 +29,22 @@ test "the next rack is the first that's unsolved, going round from this one" {
 
   expect [0, 2, 3, 7, 24].map(number => progress.level_after(number)?.number) == [2, 7, 7, 2, 2]
 }
+
+// Players' browsers hold this, so a rack whose name changed would lose its finds and its star.
+test "progress that was saved by an earlier version is still found" {
+  progress = json.decode<Progress>(
+    `{"records":{"cat-dog":{"found":[{"middle":"dog","edge":"cat"}],"was_helped":false},`
+      + `"old-new-decoy":{"found":[{"middle":"old","edge":"new"}],"was_helped":true}}}`
+  )
+  expect progress.found(levels.all[0].puzzle) == [Pair { middle: "dog", edge: "cat" }]
+  expect progress.standing(levels.all[0].puzzle) == :solved_unaided
+  expect progress.standing(levels.all[12].puzzle) == :solved
+  expect progress.unsolved_levels().size == 22
+}
+
+test "racks that share a word don't share their finds" {
+  var progress = Progress()
+  progress.note_pair(warm_cold, warm_cold.rack.answer)
+  other = each(Pair { middle: "warm", edge: "cool" }, Pair { middle: "cool", edge: "cold" })
+  expect progress.standing(Puzzle(other, "", false)) == :unsolved
+}

@@ -99,8 +99,22 @@ pub fn Row.reading(self, zone: Zone) -> List<u8?> {
   @hooks.map(held => held.map(id => @bell(id).letter(zone)))
 }
 
+pub spec fn Row.reads(self, zone: Zone, word: Str) -> Bool {
+  word.size == @hooks.size and every hook, held in @hooks {
+    held is some(id)
+      and word[hook] == if zone == :middle { @bell(id).middle } else { @bell(id).edge }
+  }
+}
+
 // The listed word that the row spells in this zone.
 pub fn Row.word(self, zone: Zone) -> Text? {
+  // The page's verdict on each reading comes from here, and not from `solution`.
+  spec listed = words.of_length(@rack.hook_count)
+  claim if result is some(word) { listed.has(word) and @reads(zone, word) }
+  claim every word in listed {
+    if @reads(zone, word) { result == word }
+  }
+
   letters = @reading(zone)
   words.of_length(@rack.hook_count).first_where(word => spells(letters, word))
 }
@@ -139,7 +153,7 @@ pub fn Row.solution(self) -> Pair? {
   }
 
   // The decoy makes no pair: a row that's solved would be just as solved without it in the rack.
-  claim if result is not none and @rack.decoy is some(decoy) { @hook_of(decoy) is none }
+  claim if result is not none and @rack.decoy is some(decoy) { not @hooks.has(some(decoy)) }
 
   Pair { middle: try @word(:middle), edge: try @word(:edge) }
 }
