@@ -1,5 +1,5 @@
 import test_tabs { BrowserTab, css, open_tab, wait }
-import ./helpers { QuietSpeaker, pitches, spell }
+import ./helpers { QuietSpeaker, pitches, solve_by_hints, spell }
 
 with test_tabs, Speaker = QuietSpeaker {}
 
@@ -13,6 +13,11 @@ test "a bell sounds its middle when it's hung, and its edge when it's turned" {
   tab.click("Turn C and D on hook 1")
   expect pitches() == [9, 12]
   expect tab.count(css(".hung .ripples.middle")) == 1 and tab.count(css(".hung .ripples.edge")) == 1
+}
+
+test "a hint sounds the bell that it hangs" {
+  open_tab("/").click("Hint")
+  expect pitches() == [9]
 }
 
 test "a letter sounds the note that it has been given, from its bell's side of the room" {
@@ -59,6 +64,68 @@ test "a solved rack plays one word, then the other, and then both together, and 
   expect pitches()[start..] == cat + dog + both
 }
 
+// Each bell's middle and edge, from the lowest bell up, for a rack with this many.
+table notes_of(bell_count: Int) -> List<(Int, Int)> {
+  3    => [(0, 4), (4, 7), (9, 12)]
+  4    => [(0, 4), (4, 7), (7, 11), (9, 12)]
+  5    => [(0, 4), (2, 5), (4, 7), (7, 11), (9, 12)]
+  6    => [(0, 4), (2, 5), (4, 7), (7, 11), (9, 12), (12, 16)]
+  else => [(-3, 0), (0, 4), (2, 5), (4, 7), (7, 11), (9, 12), (12, 16)]
+}
+
+// The finale of the bells that are seen to be hanging.
+fn finale_on_show(tab: BrowserTab) -> List<Int> {
+  notes = notes_of(tab.count(css(".bell")))
+  var hung = List<(Int, Int)>()
+  for hook in 1..=tab.count(css(".hook")) {
+    for id, both_notes in notes {
+      if tab.count(css("#bell-{id}[aria-label$='hook {hook}']")) == 1 { hung.push(both_notes) }
+    }
+  }
+
+  hung.map(it => it.0) + hung.map(it => it.1) + hung.flat_map(it => [it.0, it.1])
+}
+
+// The notes that are played in the next minute, from the press of this button if there's one.
+fn listen(tab: BrowserTab, button: Str? = none) -> List<Int> {
+  start = pitches().size
+  if button is some(label) { tab.click(label) }
+  wait(1m)
+  pitches()[start..]
+}
+
+test "a rack of any size plays its finale and replays it, with a decoy or without" {
+  // The first four have three to six hooks and no decoy, and the rest have the same with one.
+  tab = open_tab(
+    each(
+      "/?rack=1",
+      "/?rack=4",
+      "/?rack=9",
+      "/?bells=mjntmytqarhb",
+      "/?rack=13",
+      "/?rack=14",
+      "/?rack=17",
+      "/?rack=22",
+    )
+  )
+  solve_by_hints(tab)
+  finale = finale_on_show(tab)
+  hook_count = tab.count(css(".hook"))
+  expect finale.size == 4 * hook_count and tab.count(css(".staff .head")) == 2 * hook_count
+  expect listen(tab) == finale
+  expect Speaker.play.calls.last()?.args.pan == 0.5
+  expect listen(tab, button: "Replay") == finale
+}
+
+test "every pair gets its finale, even one that was found before, whichever move completes it" {
+  tab = open_tab("/?rack=4")
+  for keys in ["w a r m", "c o l d", "c a l d up", "w o r d", "w a m r left"] {
+    if not tab.is_disabled("Clear") { tab.click("Clear") }
+    for key in keys.words() { tab.press(key) }
+    expect listen(tab) == finale_on_show(tab)
+  }
+}
+
 test "the letters light up as they sound, below the bells and on the staff" {
   tab = open_tab("/")
   _ = solve(tab)
@@ -94,6 +161,25 @@ test "moving a bell stops the music" {
   expect pitches()[start..] == [9] and tab.count(css(".sounding, .staff")) == 0
 }
 
+test "so does turning one, or changing its place" {
+  (key, struck) = each(("up", 4), ("left", 0))
+  tab = open_tab("/")
+  start = solve(tab)
+  wait(1s)
+  tab.press_in("Turn T and G on hook 3", key)
+  wait(1m)
+  expect pitches()[start..] == [9, struck]
+}
+
+test "turning the sound off silences the music that's playing" {
+  tab = open_tab("/")
+  start = solve(tab)
+  wait(1s)
+  tab.click("Sound")
+  wait(1m)
+  expect pitches()[start..] == [9]
+}
+
 test "playing it again starts over, and never plays twice at once" {
   tab = open_tab("/")
   start = solve(tab)
@@ -110,6 +196,7 @@ test "a reading can be heard before it's finished" {
   tab.click("Play the edge reading")
   wait(1m)
   expect pitches()[2..] == [7, 12]
+  expect listen(tab, button: "Play the middle reading") == [4, 9]
 }
 
 test "a row that isn't solved plays nothing by itself" {

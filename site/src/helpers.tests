@@ -21,6 +21,11 @@ pub fn status(tab: BrowserTab) -> Text { tab.texts(css(".status-line")).join(" "
 
 pub fn advice(tab: BrowserTab) -> Text { tab.texts(css(".advice")).join(" ") }
 
+pub fn solve_by_hints(tab: BrowserTab) {
+  for _ in 0..tab.count(css(".hook")) { tab.click("Hint") }
+  expect status(tab).ends_with("ring true.")
+}
+
 // Fills the next hooks so that they give these capital letters. It presses the bells by the
 // keyboard, since a pointer on a bell moves a test to Chromium, which is much slower.
 pub fn spell(tab: BrowserTab, middle: Str, edge: Str) {

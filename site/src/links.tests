@@ -1,14 +1,9 @@
 import test_tabs { BrowserTab, css, open_tab, role }
-import ./helpers { QuietSpeaker, readings, spell, status }
+import ./helpers { QuietSpeaker, readings, solve_by_hints, spell, status }
 import ./rules/levels
 import ./sound/speaker { Speaker }
 
 with test_tabs, Speaker = QuietSpeaker {}
-
-fn solve_by_hints(tab: BrowserTab) {
-  for _ in 0..tab.count(css(".hook")) { tab.click("Hint") }
-  expect status(tab).ends_with("ring true.")
-}
 
 test "a random rack is of the size that was asked for, and so is the one after it" {
   (length, decoys) = each((3, 0), (4, 1), (5, 0), (6, 1))
