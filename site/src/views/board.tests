@@ -1,0 +1,176 @@
+// Plays random moves on the page and on a plain model of it, and compares all that's shown.
+import random
+import test_tabs { BrowserTab, css, open_tab }
+import ../helpers { QuietSpeaker, readings, status }
+import ../rules/words
+import ../sound/speaker { Speaker }
+
+with test_tabs, Speaker = QuietSpeaker {}
+
+// The number picks a bell, a hook or a pair, counting round.
+type Move = tap(Int) | choose(Int) | take_down(Int) | left(Int) | right(Int) | spell(Int) | clear
+
+// Opening a tab costs far more than a move does, so the tests play a few long games.
+fn random_moves(seed: Int) -> List<Move> {
+  var rng = random.new(seed), moves = List<Move>()
+  for _ in 0..80 {
+    n = rng.below(12)
+    choices: List<Move> = [
+      :tap(n),
+      :tap(n),
+      :tap(n),
+      :choose(n),
+      :take_down(n),
+      :left(n),
+      :right(n),
+      :spell(n),
+      :clear,
+    ]
+    moves.push(choices[rng.below(choices.size)])
+  }
+
+  moves
+}
+
+data Model {
+  // Each bell's two letters, with the one in the middle first.
+  faces: List<Text>,
+  hooks: List<Int?>,
+  chosen: Int? = none,
+  finds: List<(Text, Text)> = [],
+}
+
+fn Model.reading(self, side: Int) -> Text {
+  @hooks.map(held => if held is some(id) { Text(@faces[id][side..side + 1]) } else { "·" }).join("")
+}
+
+fn Model.is_word(self, side: Int) -> Bool { words.has(@reading(side).lower_ascii()) }
+
+fn Model.is_solved(self) -> Bool { @is_word(0) and @is_word(1) }
+
+fn Model.next_hook(self) -> Int? {
+  if @chosen is some(hook) and @hooks[hook] is none { hook } else { @hooks.find(none) }
+}
+
+fn Model.note_find(edit self) {
+  (middle, edge) = (@reading(0), @reading(1))
+  if @is_solved() and not @finds.has((middle, edge)) and not @finds.has((edge, middle)) {
+    @finds.push((middle, edge))
+  }
+}
+
+fn tap(tab: BrowserTab, edit model: Model, id: Int) {
+  tab.press_in(css("#bell-{id}"), "enter")
+  if model.hooks.has(some(id)) {
+    model.faces[id] = model.faces[id][1..] + model.faces[id][..1]
+  } else if model.next_hook() is some(hook) {
+    model.hooks[hook] = id
+    model.chosen = none
+  }
+
+  model.note_find()
+}
+
+fn shift(tab: BrowserTab, edit model: Model, hook: Int, step: Int) {
+  id = model.hooks[hook] else return
+  tab.press_in(css("#bell-{id}"), if step < 0 { "left" } else { "right" })
+  if 0 <= hook + step < model.hooks.size {
+    model.hooks.swap(hook, hook + step)
+    model.chosen = none
+    model.note_find()
+  }
+}
+
+fn clear(tab: BrowserTab, edit model: Model) {
+  if model.hooks.all(held => held is none) { return }
+  tab.click("Clear")
+  model.hooks.fill(none)
+  model.chosen = none
+}
+
+// Moves at random would seldom solve a rack, so this one hangs a whole pair.
+fn spell(tab: BrowserTab, edit model: Model, middle: Str, edge: Str) {
+  clear(tab, edit model)
+  while model.next_hook() is some(hook) {
+    (one, other) = (middle[hook..hook + 1], edge[hook..hook + 1])
+    id = model.faces.find("{one}{other}")
+      else model.faces.find("{other}{one}")
+      else panic("no bell")
+    tap(tab, edit model, id)
+    if model.faces[id] != "{one}{other}" { tap(tab, edit model, id) }
+  }
+}
+
+fn make(move: Move, tab: BrowserTab, edit model: Model, pairs: [(Str, Str)]) {
+  hook_count = model.hooks.size
+  match move {
+    :tap(n) => tap(tab, edit model, n % model.faces.size)
+    :choose(n) => if model.hooks[n % hook_count] is none {
+      tab.click("Use hook {n % hook_count + 1} next")
+      model.chosen = n % hook_count
+    }
+    :take_down(n) => if model.hooks[n % hook_count] is not none {
+      tab.click("Take down the bell on hook {n % hook_count + 1}")
+      model.hooks[n % hook_count] = none
+    }
+    :left(n) => shift(tab, edit model, n % hook_count, -1)
+    :right(n) => shift(tab, edit model, n % hook_count, 1)
+    :spell(n) => spell(tab, edit model, pairs[n % pairs.size].0, pairs[n % pairs.size].1)
+    :clear => clear(tab, edit model)
+  }
+}
+
+fn letters(tab: BrowserTab, zone: Str) -> List<Text> { tab.texts(css(".bell .letter.at-{zone}")) }
+
+fn expect_to_show(tab: BrowserTab, model: Model) {
+  expect readings(tab) == "{model.reading(0)} {model.reading(1)}"
+  for side, zone in ["middle", "edge"] {
+    expect letters(tab, zone) == model.faces.map(face => Text(face[side..side + 1]))
+    expect tab.is_visible(css(".{zone} .verdict", text: "a word")) == model.is_word(side)
+  }
+
+  if model.next_hook() is some(hook) {
+    expect tab.name_of(css(".vacancy[aria-pressed=true]")) == "Use hook {hook + 1} next"
+  }
+
+  is_solved = model.is_solved()
+  expect status(tab).ends_with("ring true.") == is_solved
+  expect tab.is_visible("Replay") == is_solved and tab.is_visible("Hint") == not is_solved
+  expect tab.is_visible("decoy") == (is_solved and model.faces.size > model.hooks.size)
+  expect tab.texts(css(".finds li:not(.unfound)")) == model.finds.map(it => "{it.0} / {it.1}")
+  expect tab.is_visible("Next rack") == not model.finds.is_empty()
+}
+
+fn play(address: Str, pairs: [(Str, Str)], moves: [Move]) {
+  tab = open_tab(address)
+  (middles, edges) = (letters(tab, "middle"), letters(tab, "edge"))
+  var model = Model {
+    faces: List.filled_by(middles.size, id => middles[id] + edges[id]),
+    hooks: List<Int?>.filled(pairs[0].0.size, none),
+  }
+
+  for move in moves {
+    make(move, tab, edit model, pairs)
+    expect_to_show(tab, model)
+  }
+}
+
+test "a rack with two pairs agrees with the model" {
+  set_time_limit(120s)
+  moves = random_moves(each(0..3))
+  play("/?rack=4", [("WARM", "COLD"), ("COLD", "WARM"), ("WORD", "CALM")], moves)
+}
+
+test "a rack with a decoy agrees with the model" {
+  set_time_limit(120s)
+  moves = random_moves(each(0..3))
+  play("/?rack=13", [("OLD", "NEW"), ("NEW", "OLD"), ("OLS", "NEW")], moves)
+}
+
+test "a chosen hook is forgotten once a bell is hung, or the row is cleared" {
+  play(
+    "/?rack=4",
+    [("WARM", "COLD")],
+    [:choose(2), :tap(0), :take_down(2), :tap(1), :choose(3), :clear],
+  )
+}
