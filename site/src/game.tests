@@ -60,6 +60,14 @@ test "with every hook taken, the bell that's left only rings, and the page says 
   expect advice(tab) == "To try the bell that's left, drag it onto another, or take one down."
 }
 
+test "a hint costs the star even if it's the move that solves the rack" {
+  tab = open_tab("/")
+  spell(tab, "CA", "DO")
+  tab.click("Hint")
+  tab.click("Racks")
+  expect tab.is_visible("Rack 1, solved")
+}
+
 test "two tabs keep each other's finds" {
   (one, other) = (open_tab("/?rack=4"), open_tab("/?rack=4"))
   spell(one, "WARM", "COLD")

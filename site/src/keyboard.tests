@@ -18,7 +18,14 @@ test "typing a word hangs its bells, turning those that need it" {
 
 test "a letter that isn't on the mat does nothing, and nor does a browser's shortcut" {
   tab = open_tab("/")
-  expect after(tab, "z c c d 1 ctrl+a") == "C·· D··"
+  expect after(tab, "z c c d 1 ctrl+a alt+a meta+a") == "C·· D··"
+}
+
+test "a letter that's held down hangs only one bell" {
+  tab = open_tab("/?rack=6")
+  tab.key_down("o")
+  tab.key_repeat("o")
+  expect readings(tab) == "O··· I···"
 }
 
 test "the arrows move, turn and take down the bell that has the focus, and stop at the ends" {

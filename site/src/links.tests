@@ -38,6 +38,11 @@ test "a link's clue is shown as plain text, and a missing one is explained" {
   expect status(tab) == "CAT and DOG ring true."
 }
 
+test "the longest clue that the form takes arrives whole, in any script" {
+  tab = open_tab("/?bells=nssjba&clue={"%E9%90%98".repeat(longest_clue)}")
+  expect tab.texts(css("h2")) == ["鐘".repeat(longest_clue)]
+}
+
 test "a damaged link says so, and offers a way back" {
   tab = open_tab(
     each("/?bells=nssjb", "/?bells=nssj", "/?bells=aaaaaa", "/?bells=n%C3%A9a", "/lost")
@@ -57,4 +62,6 @@ test "the numbered racks can be played from first to last, and then lead to the 
   }
 
   expect tab.is_visible("From the foundry")
+  tab.visit("/")
+  expect tab.address() == "/?rack=1"
 }

@@ -79,3 +79,8 @@ test "a rack that turns down every decoy with common letters gets one with a rar
   expect tricky.decoy is not none
   expect pairs_by_trial(tricky.bells, 4) == pairs_by_trial(rack_of("spas", "peel").bells, 4)
 }
+
+test "a decoy may be anywhere among the bells, so its place doesn't give it away" {
+  places = List.filled_by(30, seed => rack_with_decoy("cat", "dog", seed).decoy)
+  for place in 0..4 { expect places.has(some(place)) }
+}

@@ -14,3 +14,9 @@ test "the pair that was just played isn't offered again, either way round" {
   first = ideas(4)[0].answer
   expect ideas_besides(each(first, first.turned()), 4) == ideas(4)[1..]
 }
+
+test "no idea needs a bell that has one letter twice" {
+  for idea in ideas(each(3, 4, 5, 6)) {
+    for i, letter in idea.answer.middle.bytes { expect letter != idea.answer.edge[i] }
+  }
+}

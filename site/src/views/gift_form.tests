@@ -67,6 +67,19 @@ test "trying the rack that's already open closes the dialog" {
   }
 }
 
+test "trying the open rack again with a decoy starts it afresh" {
+  tab = ask_for("cat", "dog")
+  tab.click("Try it")
+  spell(tab, "C", "D")
+  tab.click("Foundry")
+  tab.type("Middle word", "cat")
+  tab.type("Edge word", "dog")
+  tab.click("Slip in a decoy")
+  tab.click("Make the link")
+  tab.click("Try it")
+  expect tab.count(css(".bell")) == 4 and readings(tab) == "··· ···"
+}
+
 test "the form owns up if a decoy was asked for and none was added" {
   plain = Puzzle(Pair { middle: "cat", edge: "dog" }, "", false).rack
   expect summary(plain, true)
