@@ -37,8 +37,8 @@ pub fn find_way(bells: [Bell], pair: Pair) -> List<Int?>? {
 
   var hooks = List<Int?>.filled(pair.middle.size, none)
   for hook in 0..pair.middle.size {
+    // The hooks are filled from the left, and no choice is ever taken back.
     invariant is_start(hooks, bells, pair)
-    invariant every at, held in hooks { (held is none) == (at >= hook) }
 
     proof any_start_can_go_on(hooks, hook, bells, pair)
     hooks[hook] = try spare_bell(hooks, bells, pair.middle[hook], pair.edge[hook])

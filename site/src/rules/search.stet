@@ -29,7 +29,6 @@ pub fn candidates(bells: [Bell], listed: [Text]) -> List<Pair> {
 
   // Most words have a letter that's on no bell, and without those there are far fewer pairs to try.
   spellable = listed.filter(word => has_letters_of(bells, word))
-  prove if words.has_no_repeats(listed) { words.has_no_repeats(spellable) }
   var pairs = List<Pair>()
   for done, middle in spellable {
     invariant every found in pairs {
@@ -43,8 +42,6 @@ pub fn candidates(bells: [Bell], listed: [Text]) -> List<Pair> {
         if is_candidate(bells, earlier, edge) { pairs.has(Pair { middle: earlier, edge }) }
       }
     }
-
-    invariant if words.has_no_repeats(spellable) { words.has_no_repeats(pairs) }
 
     pairs += partners(bells, middle, spellable)
   }

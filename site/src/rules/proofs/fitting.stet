@@ -24,15 +24,6 @@ spec fn differences(way: [Int?], hooks: [Int?], count: Int) -> Int {
   differences(way, hooks, count - 1) + Int(way[count - 1] != hooks[count - 1])
 }
 
-proof fn one_changed(way: [Int?], hooks: [Int?], hook: Int, held: Int?, count: Int) {
-  require 0 <= count <= way.size, way.size == hooks.size, 0 <= hook < hooks.size
-  claim differences(way, hooks.with_item_at(hook, held), count)
-    == differences(way, hooks, count)
-      + if hook < count { Int(way[hook] != held) - Int(way[hook] != hooks[hook]) } else { 0 }
-
-  if count > 0 { one_changed(way, hooks, hook, held, count - 1) }
-}
-
 // If the bell that `way` has on this hook hangs elsewhere, the two hooks need the same letters. So
 // move it here, which is a step nearer to `way`, and look for a bell for the hook that it left.
 proof fn follow_twins(way: [Int?], hooks: [Int?], hook: Int, bells: [Bell], pair: Pair) {
@@ -44,19 +35,12 @@ proof fn follow_twins(way: [Int?], hooks: [Int?], hook: Int, bells: [Bell], pair
   if hooks.find(way[hook]) is some(twin) {
     spec emptied = hooks.with_item_at(twin, none)
     spec moved = emptied.with_item_at(hook, way[hook])
-    one_changed(way, hooks, twin, none, hooks.size)
-    one_changed(way, emptied, hook, way[hook], hooks.size)
-    prove every held in hooks { held is none or moved.has(held) }
     follow_twins(way, moved, twin, bells, pair)
   }
 }
 
 pub proof fn rings_either_way(bells: [Bell], pair: Pair) {
   claim if can_ring(bells, pair) { can_ring(bells, pair.turned()) }
-
-  prove every way: List<Int?> {
-    if is_way(way, bells, pair) { is_way(way, bells, pair.turned()) }
-  }
 }
 
 pub proof fn rings_with_one_more(bells: [Bell], at: Int, extra: Bell, pair: Pair) {

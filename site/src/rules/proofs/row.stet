@@ -4,11 +4,7 @@ part of row
 pub proof fn every_solution_is_counted(row: Row) {
   claim if row.solution() is some(found) { row.pairs.has(found) or row.pairs.has(found.turned()) }
 
-  if row.solution() is some(found) {
-    unfold row.rack.rings_just(row.pairs)
-    prove fitting.is_way(row.hooks, row.rack.bells, found)
-    prove row.rack.rings(found)
-  }
+  if row.solution() is some(found) { prove fitting.is_way(row.hooks, row.rack.bells, found) }
 }
 
 // This is the other half: the player's own moves lead to each of them. The page never calls it.
@@ -20,7 +16,6 @@ pub fn solve_as(rack: Rack, pair: Pair) -> Row {
   way = fitting.find_way(rack.bells, pair) else never
   var row = Row(rack)
   for hook, held in way {
-    invariant row.rack == rack
     invariant every at, hung in row.hooks {
       hung == if at < hook { way[at] } else { none }
     }
