@@ -68,6 +68,14 @@ test "a hint costs the star even if it's the move that solves the rack" {
   expect tab.is_visible("Rack 1, solved")
 }
 
+test "once a hint has filled the chosen hook, the next bell goes to a free one" {
+  tab = open_tab("/")
+  tab.click("Use hook 1 next")
+  tab.click("Hint")
+  spell(tab, "A", "O")
+  expect readings(tab) == "CA· DO·"
+}
+
 test "two tabs keep each other's finds" {
   (one, other) = (open_tab("/?rack=4"), open_tab("/?rack=4"))
   spell(one, "WARM", "COLD")

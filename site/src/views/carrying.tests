@@ -35,6 +35,15 @@ test "a bell comes down on the mat, and stays put if it's dropped anywhere else"
   expect readings(tab) == "··· ···"
 }
 
+test "putting the decoy back on the mat doesn't interrupt the finale" {
+  tab = open_tab("/?rack=13")
+  spell(tab, "OLD", "NEW")
+  wait(3s)
+  expect tab.texts(css(".now")) == ["edge"]
+  tab.drag(css(".left-over"), css(".mat"))
+  expect tab.texts(css(".now")) == ["edge"]
+}
+
 test "Escape calls off a drag" {
   tab = open_tab("/")
   tab.hover("Hang C and D")
