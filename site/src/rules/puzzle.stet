@@ -7,6 +7,7 @@ pub data Puzzle { rack: Rack, clue: Text }
 
 // The jumble and the decoy come from the words, so everyone gets the same rack, every time.
 pub fn Puzzle.new(answer: Pair, clue: Str, wants_decoy: Bool) -> Puzzle {
+  claim never panics
   claim succeeds == rack.is_answer(answer)
   claim if succeeds { result.rack.answer == answer and result.clue == clue }
   claim if succeeds and not wants_decoy { result.rack.decoy is none }
