@@ -7,6 +7,7 @@ both together. The page synthesizes all of its sound.
 
     stet run --watch    # serves it at http://127.0.0.1:8080
     stet test           # runs the tests, some of them in Chromium
+    stet test --scripts # also listens to the built page, which takes Python 3.10 or later
     stet prove          # proves the claims
     stet release        # writes the site to site/dist, to be served at the top of a site
 
@@ -26,26 +27,50 @@ The pairs that you've found and the sound setting are kept in the browser. A hal
 
 ## The rules, and how they're kept
 
-These are proved, for every rack and every way of hanging it:
+### Proved
+
+These hold for every rack and every way of hanging it.
 
 - **Each hung bell gives exactly one letter to each word, in the same position.** No bell is on two
   hooks, and turning one only swaps its own two letters.
-- **Both readings must be in the built-in list.** A row counts as solved only if they are.
+- **Both readings must be in the built-in list.** A row counts as solved only if they are, and a
+  reading counts as a word exactly when it's listed.
 - **Every valid pair is accepted,** whether or not the rack was cast from it.
-- **A decoy makes no additional pair.** It's added only after a search of the list, and no row that
-  has the decoy in it is ever solved. The search is cautious, and may turn down a harmless decoy.
-  If it turned down all that were offered, the rack would have none.
-- A rack's bells, apart from a decoy, are those of its two words in some order.
+- **A decoy makes no additional pair.** A rack has the bells of its own two words, at most one decoy
+  and nothing else, and no row that has the decoy in it is ever solved.
+- **Every rack can be solved.** Its own two words are listed, and the player's moves can ring them.
+  Any two different listed words of one length can be cast, and no others.
+- **A rack's pairs are exactly those that a row accepts,** and each is counted once.
+- **A hint always helps.** It puts a bell right, undoes nothing that was right for the pair that it
+  leads to, and never panics. That pair is a nearest one that hasn't been found, as long as any is
+  left. One hint for each hook solves any row, and a solved row is left alone.
+- Noting a pair or a hint loses no find, lists none twice, and takes away no star. It changes
+  nothing that's kept under another rack's name.
 - The score for a solved rack goes along the hooks three times: middle, edge, and both.
 
-These are only tested:
+The proofs stop at rules/ and the score. They take the word list as it is, and say nothing about
+whether its words are real. They don't say that a decoy is ever found: the search is cautious, and if
+it turned down all that were offered, the rack would have none. Nor do they say that the page calls
+these rules at the right time, or shows and plays what they answer.
 
-- That a decoy is found when one is wanted, and that the numbered racks can be solved.
-- The count of a rack's pairs, which is compared with trying every way to hang the bells.
-- Hints, saved progress, links, and which words the foundry refuses.
-- The sound: that each strike has the right pitch, and that the page plays the score on the right
-  bells. The tests measure the samples and record the notes. Nothing in them listens to the speaker.
-- All that the page shows and does, including tapping, dragging, the keys and the layout.
+### Checked as it's built or run
+
+- The build stops if a word list is out of order, repeats a word, or has one that isn't lower-case
+  letters of its length. The proofs rest on that.
+- Hanging or turning a bell checks on every call that the bell and the hook exist.
+
+### Only tested
+
+- That a decoy is found when one is wanted, and that the numbered racks have one from the 13th.
+- That the page plays the score on the right bells, for each size of rack, with a decoy and without.
+- The sound. Tests measure the synthesized samples, and test/speaker.py records what the built page
+  sends to Chromium's speaker on one rack: the pitch, the side, two notes at once, no clipping, and
+  that it comes back after being suspended. Nothing judges the timbre.
+- That finds and hints are noted and saved, the names that they're saved under, and which of two
+  equally near pairs a hint leads to.
+- Links, and the reason that the foundry gives for refusing two words.
+- All that the page shows and does, including the count of hidden pairs, tapping, dragging, the keys
+  and the layout. Random games on two racks are compared with a plain model after every move.
 
 ## Decisions
 
@@ -63,6 +88,7 @@ These are only tested:
 | In site/src | |
 |-|-|
 | rules/ | Words, bells, racks, decoys, hints and progress, with no page in them. Start at row.stet and rack.stet |
+| rules/proofs/ | Lemmas, and the proofs that every pair can be rung and that hints solve a rack |
 | sound/ | The tuning, the score, the synthesis, and the speaker that plays it |
 | game.stet, chime.stet, keyboard.stet | The state of the rack that's being played |
 | views/, app.stet | What's drawn, and at which address |
