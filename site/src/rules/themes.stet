@@ -1,4 +1,5 @@
 // Families of everyday words, from which an endless supply of racks with clues is drawn.
+import ./levels
 import ./pair { Pair }
 import ./words { Length }
 
@@ -84,5 +85,10 @@ fn ideas(length: Length) -> List<Idea> {
 }
 
 pub fn ideas_besides(played: Pair, length: Length) -> List<Idea> {
+  // A numbered rack's words would give that rack away, and could cost its star.
+  claim every idea in result {
+    every level in levels.all { not idea.answer.is_same_as(level.puzzle.rack.answer) }
+  }
+
   ideas(length).filter(idea => not idea.answer.is_same_as(played))
 }

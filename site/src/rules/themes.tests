@@ -1,4 +1,3 @@
-import ./levels
 import ./progress { Progress }
 import ./puzzle { Puzzle }
 
