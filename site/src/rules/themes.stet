@@ -1,4 +1,4 @@
-// Families of everyday words, from which an endless supply of racks with clues is drawn.
+// Families of everyday words, from which the foundry draws its random racks and their clues.
 import ./levels
 import ./pair { Pair }
 import ./words { Length }
@@ -90,5 +90,6 @@ pub fn ideas_besides(played: Pair, length: Length) -> List<Idea> {
     every level in levels.all { not idea.answer.is_same_as(level.puzzle.rack.answer) }
   }
 
-  ideas(length).filter(idea => not idea.answer.is_same_as(played))
+  taken = levels.all.map(level => level.puzzle.rack.answer) + [played]
+  ideas(length).filter(idea => not idea.answer.is_among(taken))
 }

@@ -9,7 +9,7 @@ test "every word in a family is in the word list" {
 
 test "there are plenty of ideas of each length" {
   length: Length = each(3, 4, 5, 6)
-  expect ideas(length).size > 150
+  expect ideas_besides(ideas(length)[0].answer, length).size > 150
   expect ideas(length).all(idea => idea.answer.middle.size == length)
 }
 
