@@ -85,3 +85,11 @@ test "the form owns up if a decoy was asked for and none was added" {
   expect summary(plain, true)
     == "These bells ring 1 pair of words. No decoy passed the check, so there's none."
 }
+
+test "the clue is still there to be changed after the rack has been tried" {
+  tab = ask_for("salt", "lime")
+  tab.type("Clue (optional)", "On the rim")
+  tab.click("Try it")
+  tab.click("Foundry")
+  expect tab.value("Clue (optional)") == "On the rim"
+}
