@@ -93,3 +93,43 @@ test "the clue is still there to be changed after the rack has been tried" {
   tab.click("Foundry")
   expect tab.value("Clue (optional)") == "On the rim"
 }
+
+// All that the form shows, including what's in each field.
+fn form_on_show(tab: BrowserTab) -> Text {
+  screen = tab.screen()
+  form_and_board = screen.cut_text("A rack for a friend").1 else panic("the foundry isn't open")
+  form_and_board.cut_text(tab.texts(css(".heading"))[0]).0
+}
+
+type WayOut = escape | close | click_outside | random_rack | another_rack | back
+
+fn leave(tab: BrowserTab, way: WayOut) {
+  match way {
+    :escape => tab.press("escape")
+    :close => tab.click("Close")
+    :click_outside => {
+      tab.point_at(role(:dialog), -20.0, 20.0)
+      tab.pointer_down()
+      tab.pointer_up()
+    }
+    :random_rack => tab.click("Surprise me")
+    :another_rack => for button in ["Close", "Racks", "Rack 2, unsolved"] { tab.click(button) }
+    :back => {
+      tab.click("Surprise me")
+      tab.click("Foundry")
+      tab.back()
+    }
+  }
+}
+
+test "the whole form comes back as it was, finished or not, however the foundry was left" {
+  set_time_limit(120s)
+  tab = ask_for("salt", each("lime", "li"))
+  tab.type("Clue (optional)", "On the rim")
+  tab.click("Slip in a decoy")
+  before = form_on_show(tab)
+  leave(tab, WayOut.all[each(0..WayOut.all.size)])
+  expect tab.count(role(:dialog)) == 0
+  tab.click("Foundry")
+  expect form_on_show(tab) == before
+}
