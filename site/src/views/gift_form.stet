@@ -9,37 +9,47 @@ import ../rules/words
 
 type Outcome = cast(Rack) | refused(Refusal)
 
-pub view GiftForm(on.leave) {
-  var middle = ""
-  var edge = ""
-  var clue = ""
-  var wants_decoy = false
-  var has_asked = false
+data Draft {
+  middle: Text = "",
+  edge: Text = "",
+  clue: Text = "",
+  wants_decoy: Bool = false,
+  has_asked: Bool = false,
+}
 
-  live answer = Pair { middle: @middle.trim().lower_ascii(), edge: @edge.trim().lower_ascii() }
+// This is outside the view, so that closing the foundry doesn't lose what's been written.
+var draft = Draft {}
+
+pub view GiftForm(on.leave) {
+  live answer = Pair {
+    middle: @draft.middle.trim().lower_ascii(),
+    edge: @draft.edge.trim().lower_ascii(),
+  }
 
   // Once it has been asked for, the link follows the fields, so it's never out of date.
-  live outcome = try_casting(@answer, @wants_decoy)
+  live outcome = try_casting(@answer, @draft.wants_decoy)
 
-  <form on.submit={@has_asked = true}>
+  <form on.submit={@draft.has_asked = true}>
     <div class="words">
-      <WordField label="Middle word" word={edit @middle}/>
-      <WordField label="Edge word" word={edit @edge}/>
+      <WordField label="Middle word" word={edit @draft.middle}/>
+      <WordField label="Edge word" word={edit @draft.edge}/>
     </div>
-    <label>"Clue (optional)" <input maxlength={links.longest_clue} value={edit @clue}/></label>
+    <label>
+      "Clue (optional)" <input maxlength={links.longest_clue} value={edit @draft.clue}/>
+    </label>
     <div class="row">
-      <label><input type="checkbox" checked={edit @wants_decoy}/>"Slip in a decoy"</label>
+      <label><input type="checkbox" checked={edit @draft.wants_decoy}/>"Slip in a decoy"</label>
       <button class="end">"Make the link"</button>
     </div>
-    if @has_asked {
+    if @draft.has_asked {
       match @outcome {
         :refused(refusal) => <p class="alert warning" role="alert">{explain(refusal)}</p>
         :cast(made) => {
-          address = links.address_of(@answer, @clue.trim(), @wants_decoy)
+          address = links.address_of(@answer, @draft.clue.trim(), @draft.wants_decoy)
           <Gift
             key="{address}"
             address={address}
-            summary={summary(made, @wants_decoy)}
+            summary={summary(made, @draft.wants_decoy)}
             on.leave={on.leave()}
           />
         }
