@@ -57,3 +57,10 @@ test "a question mark leaves a solved row alone, though the rack hides another p
   expect after(tab, "?") == "WARM COLD"
   expect after(tab, "backspace ?") == "WOR· CAL·"
 }
+
+test "a question mark that's held down gives only one hint" {
+  tab = open_tab("/")
+  tab.key_down("?")
+  for _ in 0..2 { tab.key_repeat("?") }
+  expect readings(tab) == "C·· D··"
+}
