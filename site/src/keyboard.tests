@@ -64,3 +64,19 @@ test "a question mark that's held down gives only one hint" {
   for _ in 0..2 { tab.key_repeat("?") }
   expect readings(tab) == "C·· D··"
 }
+
+test "a held key makes its move once, unless it's one that goes along the row" {
+  key = commands[each(0..commands.size)].keys
+  repeats = each(1, 2)
+  (held, pressed) = (open_tab("/?rack=10"), open_tab("/?rack=10", browser: "other"))
+  expect after(held, "b r e") == "BRE·· HON··" and after(pressed, "b r e") == "BRE·· HON··"
+
+  held.key_down(key)
+  pressed.press(key)
+  for _ in 0..repeats {
+    held.key_repeat(key)
+    if key is "left" | "right" | "backspace" { pressed.press(key) }
+  }
+
+  expect readings(held) == readings(pressed)
+}
