@@ -2,7 +2,15 @@
 import widgets/shortcuts { Command }
 import ./game { game }
 
-pub type Move = take_back | hint | left | right | turn | take_down
+// Only the moves that go along the row repeat while their key is held.
+pub table Move | repeats: Bool {
+  take_back    | true
+  hint         | false
+  left         | true
+  right        | true
+  turn         | false
+  take_down    | false
+}
 
 const row_commands: List<Command<Move>> = [
   Command { id: :take_back, label: "Take down the last bell", keys: "backspace" },
@@ -32,6 +40,7 @@ pub helper keyboard(play: game) {
     focused = play.focused_bell
     is_hanging = focused is some(id) and play.row.hook_of(id) is not none
     move = @listener.press(key, if is_hanging { commands } else { row_commands }) else return
+    if key.repeat and not move.repeats { return }
     match (move, focused) {
       (:take_back, _) => play.take_back()
       (:hint, _) => play.give_hint()
