@@ -99,3 +99,10 @@ test "hints still help on a rack whose pairs have all been found" {
   tab.click("Hint")
   expect readings(tab) == "C·· D··"
 }
+
+test "a hook that a hint has filled is no longer chosen when it's free again" {
+  tab = open_tab("/")
+  tab.click("Use hook 2 next")
+  for key in "? ? backspace backspace c a t".words() { tab.press(key) }
+  expect readings(tab) == "CAT DOG"
+}
