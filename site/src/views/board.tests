@@ -8,12 +8,21 @@ import ../sound/speaker { Speaker }
 with test_tabs, Speaker = QuietSpeaker {}
 
 // The number picks a bell, a hook or a pair, counting round.
-type Move = tap(Int) | choose(Int) | take_down(Int) | left(Int) | right(Int) | spell(Int) | clear
+type Move =
+  | tap(Int)
+  | choose(Int)
+  | take_down(Int)
+  | left(Int)
+  | right(Int)
+  | spell(Int)
+  | letter(Int)
+  | hint
+  | clear
 
 // Opening a tab costs far more than a move does, so the tests play a few long games.
 fn random_moves(seed: Int) -> List<Move> {
   var rng = random.new(seed), moves = List<Move>()
-  for _ in 0..80 {
+  for _ in 0..100 {
     n = rng.below(12)
     choices: List<Move> = [
       :tap(n),
@@ -24,6 +33,8 @@ fn random_moves(seed: Int) -> List<Move> {
       :left(n),
       :right(n),
       :spell(n),
+      :letter(n),
+      :hint,
       :clear,
     ]
     moves.push(choices[rng.below(choices.size)])
@@ -101,6 +112,19 @@ fn spell(tab: BrowserTab, edit model: Model, middle: Str, edge: Str) {
   }
 }
 
+// The page picks the bell for a letter or a hint, so the model copies the row from it, and works
+// out the rest.
+fn hang_by_key(tab: BrowserTab, edit model: Model, key: Str) {
+  before = readings(tab)
+  tab.press(key)
+  if readings(tab) == before { return }
+
+  model.faces = faces_on_show(tab)
+  model.hooks = List.filled_by(model.hooks.size, hook => bell_on_show(tab, hook))
+  model.chosen = none
+  model.note_find()
+}
+
 fn make(move: Move, tab: BrowserTab, edit model: Model, pairs: [(Str, Str)]) {
   hook_count = model.hooks.size
   match move {
@@ -116,11 +140,26 @@ fn make(move: Move, tab: BrowserTab, edit model: Model, pairs: [(Str, Str)]) {
     :left(n) => shift(tab, edit model, n % hook_count, -1)
     :right(n) => shift(tab, edit model, n % hook_count, 1)
     :spell(n) => spell(tab, edit model, pairs[n % pairs.size].0, pairs[n % pairs.size].1)
+    :letter(n) => hang_by_key(tab, edit model, model.faces[n % model.faces.size][..1].lower_ascii())
+    :hint => hang_by_key(tab, edit model, "?")
     :clear => clear(tab, edit model)
   }
 }
 
 fn letters(tab: BrowserTab, zone: Str) -> List<Text> { tab.texts(css(".bell .letter.at-{zone}")) }
+
+fn faces_on_show(tab: BrowserTab) -> List<Text> {
+  (middles, edges) = (letters(tab, "middle"), letters(tab, "edge"))
+  List.filled_by(middles.size, id => middles[id] + edges[id])
+}
+
+fn bell_on_show(tab: BrowserTab, hook: Int) -> Int? {
+  for id in 0..tab.count(css(".bell")) {
+    if tab.count(css("#bell-{id}[aria-label$='hook {hook + 1}']")) == 1 { return id }
+  }
+
+  none
+}
 
 fn expect_to_show(tab: BrowserTab, model: Model) {
   expect readings(tab) == "{model.reading(0)} {model.reading(1)}"
@@ -143,11 +182,7 @@ fn expect_to_show(tab: BrowserTab, model: Model) {
 
 fn play(address: Str, pairs: [(Str, Str)], moves: [Move]) {
   tab = open_tab(address)
-  (middles, edges) = (letters(tab, "middle"), letters(tab, "edge"))
-  var model = Model {
-    faces: List.filled_by(middles.size, id => middles[id] + edges[id]),
-    hooks: List<Int?>.filled(pairs[0].0.size, none),
-  }
+  var model = Model { faces: faces_on_show(tab), hooks: List<Int?>.filled(pairs[0].0.size, none) }
 
   for move in moves {
     make(move, tab, edit model, pairs)
