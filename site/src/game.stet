@@ -43,9 +43,7 @@ pub helper game(puzzle: Puzzle, bells: chime) {
 
   pub fn hang(id: Int, hook: Int) {
     @row.hang(id, hook)
-    @chosen_hook = none
-    strike(id, :middle)
-    after_move()
+    after_hanging(id)
   }
 
   // Hangs a bell from the mat with this letter in its middle, and returns the bell.
@@ -87,6 +85,11 @@ pub helper game(puzzle: Puzzle, bells: chime) {
   pub fn give_hint() {
     id = hint.give(edit @row, @found) else return
     saved.note_hint(puzzle)
+    after_hanging(id)
+  }
+
+  fn after_hanging(id: Int) {
+    @chosen_hook = none
     strike(id, :middle)
     after_move()
   }
