@@ -14,6 +14,24 @@ both together. The page synthesizes all of its sound.
 It's written in Stet, whose pages are experimental. It needs Node 22.15 or later to build, and has
 only been tried in Chromium.
 
+## Open questions for the owner
+
+SPEC.md doesn't settle these.
+
+- **Should typing a word always spell it?** A letter takes the first loose bell that bears it, which
+  may be the decoy or one that's needed later. So OCEAN on rack 9 comes out as OCEN, and 20 of the
+  numbered racks' 48 words can't be solved by their letters alone. The page could choose the earlier
+  bells again as you type, but that would do some of the puzzle for you.
+- **Should a friend's rack count as a numbered one?** It does if it has the same words in the same
+  order, and both or neither have a decoy. A hint on it then costs the numbered rack's star. The
+  alternative is to save the two apart.
+- **Should the foundry skip racks that you've solved?** It may deal one again, with your find showing
+  below it. There are only 155 racks of three letters, so that happens after about 15 of them.
+- **Should more be saved?** A reload loses a half-hung row and the foundry's form, and changing racks
+  loses the row. A browser that's killed may also lose its last minute of finds.
+- **Should a link have a check letter?** One that's cut short may lose its decoy or its clue without
+  a warning, or now and then open another rack, as CAMEL and KOALA become CAM and ELK.
+
 ## How to play
 
 - Tap a bell to hang it, and tap it again to swap its letters. Drag it to another hook, or back to
@@ -24,6 +42,7 @@ only been tried in Chromium.
 - **Foundry** casts racks at random, or from your own two words, with a link to send to a friend.
 
 The pairs that you've found and the sound setting are kept in the browser. A half-hung row isn't.
+What you write for a friend stays in the foundry until the page is reloaded.
 
 ## The rules, and how they're kept
 
@@ -46,6 +65,7 @@ These hold for every rack and every way of hanging it.
   left. One hint for each hook solves any row, and a solved row is left alone.
 - Noting a pair or a hint loses no find, lists none twice, and takes away no star. It changes
   nothing that's kept under another rack's name.
+- No rack that the foundry can draw at random has a numbered rack's two words, either way round.
 - The score for a solved rack goes along the hooks three times: middle, edge, and both.
 
 The proofs stop at rules/ and the score. They take the word list as it is, and say nothing about
@@ -68,7 +88,8 @@ these rules at the right time, or shows and plays what they answer.
   that it comes back after being suspended. Nothing judges the timbre.
 - That finds and hints are noted and saved, the names that they're saved under, and which of two
   equally near pairs a hint leads to.
-- Links, and the reason that the foundry gives for refusing two words.
+- Links, that there are random racks of each size to draw, and the reason that the foundry gives for
+  refusing two words.
 - All that the page shows and does, including the count of hidden pairs, tapping, dragging, the keys
   and the layout. Random games on two racks are compared with a plain model after every move.
 
@@ -81,6 +102,8 @@ these rules at the right time, or shows and plays what they answer.
 - The notes belong to the bell, and not to its letters. The middles make a pentatonic scale and each
   edge is a third higher, so the order of the bells gives the tune. Vowels are held longer, which
   gives each word its rhythm.
+- A chosen hook is forgotten once any bell is hung, even by a hint.
+- A held key makes its move once, except for Left, Right and Backspace, which repeat.
 - A link disguises its words, but doesn't keep them secret.
 
 ## The code
