@@ -80,3 +80,12 @@ test "a held key makes its move once, unless it's one that goes along the row" {
 
   expect readings(held) == readings(pressed)
 }
+
+test "typing a clued word solves its rack, though a letter's first bell is the wrong one" {
+  (number, keys, expected) = each(
+    (9, "o c e a n", "OCEAN RIVER"),
+    (14, "g o l d", "GOLD JADE"),
+    (24, "r h y t h m", "RHYTHM MELODY"),
+  )
+  expect after(open_tab("/?rack={number}"), keys) == expected
+}
