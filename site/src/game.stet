@@ -4,6 +4,7 @@ import ./rules/bell { Zone }
 import ./rules/hint
 import ./rules/puzzle { Puzzle }
 import ./rules/row { Row }
+import ./rules/typing
 import ./saved
 import ./sound/score
 
@@ -49,10 +50,8 @@ pub helper game(puzzle: Puzzle, bells: chime) {
   // Hangs a bell from the mat with this letter in its middle, and returns the bell.
   pub fn hang_letter(letter: u8) -> Int? {
     hook = try @next_hook
-    id = try @row.on_mat()
-      .first_where(id => Zone.all.any(zone => @row.bell(id).letter(zone) == letter))
-    if @row.bell(id).middle != letter { @row.turn(id) }
-    hang(id, hook)
+    id = try typing.hang_letter(edit @row, hook, letter)
+    after_hanging(id)
     id
   }
 
