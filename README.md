@@ -18,10 +18,6 @@ only been tried in Chromium.
 
 SPEC.md doesn't settle these.
 
-- **Should typing a word always spell it?** A letter takes the first loose bell that bears it, which
-  may be the decoy or one that's needed later. So OCEAN on rack 9 comes out as OCEN, and 20 of the
-  numbered racks' 48 words can't be solved by their letters alone. The page could choose the earlier
-  bells again as you type, but that would do some of the puzzle for you.
 - **Should a friend's rack count as a numbered one?** It does if it has the same words in the same
   order, and both or neither have a decoy. A hint on it then costs the numbered rack's star. The
   alternative is to save the two apart.
@@ -36,6 +32,11 @@ SPEC.md doesn't settle these.
 
 - Tap a bell to hang it, and tap it again to swap its letters. Drag it to another hook, or back to
   the mat. Or type: a letter hangs a bell, the arrows move and turn it, and Backspace takes one down.
+- A letter takes the first bell on the mat that bears it. If there's none, bells that you've typed
+  are exchanged to free one, and if that can't be done the key does nothing. On the last empty hook,
+  they're exchanged to solve the rack if they can: as the clue's pair, or else with the edge word
+  that's first in the alphabet. An exchange costs no star, and leaves alone any bell that you or a
+  hint moved or turned.
 - **Racks** has 24 puzzles with clues, of three to six letters. From the 13th, one bell is a decoy.
 - A clue points to one pair, but some racks hide others. The page says how many are left.
 - **Hint** puts one bell right. A rack whose first pair was found without one gets a star.
@@ -63,6 +64,11 @@ These hold for every rack and every way of hanging it.
 - **A hint always helps.** It puts a bell right, undoes nothing that was right for the pair that it
   leads to, and never panics. That pair is a nearest one that hasn't been found, as long as any is
   left. One hint for each hook solves any row, and a solved row is left alone.
+- **Typing either word of any pair solves an empty rack,** from its first hook, with that word in the
+  middle. On any row, a letter is refused only if no exchange would free a bell for it, and the last
+  one solves the rack if any exchange would.
+- **Typing never changes a middle letter that's showing,** and never moves or turns a bell that the
+  player or a hint placed.
 - Noting a pair or a hint loses no find, lists none twice, and takes away no star. It changes
   nothing that's kept under another rack's name.
 - No rack that the foundry can draw at random has a numbered rack's two words, either way round.
@@ -88,6 +94,8 @@ these rules at the right time, or shows and plays what they answer.
   that it comes back after being suspended. Nothing judges the timbre.
 - That finds and hints are noted and saved, the names that they're saved under, and which of two
   equally near pairs a hint leads to.
+- Which bells a letter takes when several would do: the first on the mat, the clue's pair, and that
+  the choice gives nothing away while a hook is empty.
 - Links, that there are random racks of each size to draw, and the reason that the foundry gives for
   refusing two words.
 - All that the page shows and does, including the count of hidden pairs, tapping, dragging, the keys
@@ -102,6 +110,8 @@ these rules at the right time, or shows and plays what they answer.
 - The notes belong to the bell, and not to its letters. The middles make a pentatonic scale and each
   edge is a third higher, so the order of the bells gives the tune. Vowels are held longer, which
   gives each word its rhythm.
+- Of several exchanges that are as good, typing makes one that moves the fewest bells. A bell stops
+  counting as typed if another pushes it aside, or if it's dragged and dropped on its own hook.
 - A chosen hook is forgotten once any bell is hung, even by a hint.
 - A held key makes its move once, except for Left, Right and Backspace, which repeat.
 - A link disguises its words, but doesn't keep them secret.
@@ -110,8 +120,8 @@ these rules at the right time, or shows and plays what they answer.
 
 | In site/src | |
 |-|-|
-| rules/ | Words, bells, racks, decoys, hints and progress, with no page in them. Start at row.stet and rack.stet |
-| rules/proofs/ | Lemmas, and the proofs that every pair can be rung and that hints solve a rack |
+| rules/ | Words, bells, racks, decoys, hints, typing and progress, with no page in them. Start at row.stet and rack.stet |
+| rules/proofs/ | Lemmas, and the proofs that every pair can be rung, and that hints and typing solve a rack |
 | sound/ | The tuning, the score, the synthesis, and the speaker that plays it |
 | game.stet, chime.stet, keyboard.stet | The state of the rack that's being played |
 | views/, app.stet | What's drawn, and at which address |

@@ -47,7 +47,7 @@ pub helper game(puzzle: Puzzle, bells: chime) {
     after_hanging(id)
   }
 
-  // Hangs a bell from the mat with this letter in its middle, and returns the bell.
+  // Returns the bell that now shows the letter, or none if there's no bell or no hook for it.
   pub fn hang_letter(letter: u8) -> Int? {
     hook = try @next_hook
     id = try typing.hang_letter(edit @row, hook, letter)

@@ -1,5 +1,8 @@
 import test_tabs { BrowserTab, css, open_tab, role }
 import ./helpers { QuietSpeaker, readings, status }
+import ./links
+import ./rules/levels
+import ./rules/pair { Pair }
 import ./sound/speaker { Speaker }
 
 with test_tabs, Speaker = QuietSpeaker {}
@@ -88,4 +91,53 @@ test "typing a clued word solves its rack, though a letter's first bell is the w
     (24, "r h y t h m", "RHYTHM MELODY"),
   )
   expect after(open_tab("/?rack={number}"), keys) == expected
+}
+
+test "either clued word rings the clue's pair on every numbered rack, and wins its star" {
+  set_time_limit(120s)
+  is_turned = each(false, true)
+  tab = open_tab("/")
+  for level in levels.all {
+    answer = level.puzzle.rack.answer
+    Pair { middle, edge } = if is_turned { answer.turned() } else { answer }
+    tab.visit("/?rack={level.number}")
+    for letter in middle.chars { tab.press("{letter}") }
+    expect readings(tab) == "{middle} {edge}".upper_ascii()
+  }
+
+  tab.click("Racks")
+  expect tab.count(css("a[aria-label$='solved without a hint']")) == 24
+}
+
+test "a letter does nothing if the hooks need every bell that bears it" {
+  tab = open_tab("/?rack=8")
+  expect after(tab, "l i m") == "LIM· SAL·"
+  expect after(tab, "s") == "LIM· SAL·"
+  expect after(tab, "e") == "LIME SALT"
+}
+
+test "a decoy that was typed hangs there until the last letter" {
+  tab = open_tab("/?rack=14")
+  expect after(tab, "g o l") == "GOL· JCD·" and tab.is_visible("Turn O and C on hook 2")
+  expect after(tab, "d") == "GOLD JADE" and tab.is_visible("Hang O and C")
+  expect tab.is_focused("Turn D and E on hook 4")
+}
+
+test "a bell that the player hung is never exchanged, even to solve the rack" {
+  tab = open_tab("/?rack=14")
+  tab.press("g")
+  tab.press_in("Hang C and O", "enter")
+  tab.press_in("Turn C and O on hook 2", "enter")
+  expect after(tab, "l d") == "GOLD JCDE" and not status(tab).ends_with("ring true.")
+}
+
+test "nor is a typed one that has since been turned, moved, or pushed aside by another" {
+  keys = each("g o up up l d", "g o right left l d", "g o l left right d")
+  expect after(open_tab("/?rack=14"), keys) == "GOLD JCDE"
+}
+
+test "a word that has two partners gets the one that the rack was cast from" {
+  edge = each("wrap", "warp")
+  tab = open_tab("{links.address_of(Pair { middle: "moon", edge }, "", false)}")
+  expect after(tab, "m o o n") == "MOON {edge.upper_ascii()}"
 }

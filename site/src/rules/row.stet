@@ -15,24 +15,33 @@ pub type Row {
   pub readonly hooks: List<Int?>,
   // For each of the rack's bells, whether its letters have changed notes.
   pub readonly turns: List<Bool>,
+  // For each hook, whether the player or a hint has moved or turned its bell. Any other bell that's
+  // hanging was typed.
+  pub readonly placed: List<Bool>,
 }
   claim @rack.rings_just(@pairs)
   claim @hooks.size == @rack.hook_count and @turns.size == @rack.bells.size
   claim every held in @hooks {
     if held is some(id) { 0 <= id < @rack.bells.size }
   }
-  // No bell is on two hooks.
-  claim every later in 0..@hooks.size {
-    every earlier in 0..later { @hooks[later] is none or @hooks[earlier] != @hooks[later] }
+  claim has_no_bell_twice(@hooks)
+  claim @placed.size == @hooks.size
+    and every hook, held in @hooks { held is not none or not @placed[hook] }
+
+pub spec fn has_no_bell_twice(hooks: [Int?]) -> Bool {
+  every later in 0..hooks.size {
+    every earlier in 0..later { hooks[later] is none or hooks[earlier] != hooks[later] }
   }
+}
 
 pub fn Row.new(take rack: Rack) -> Row {
   claim result.rack == rack and result.hooks.all(held => held is none)
 
   hooks = List<Int?>.filled(rack.hook_count, none)
   turns = List.filled(rack.bells.size, false)
+  placed = List.filled(rack.hook_count, false)
   pairs = rack.pairs()
-  Row { rack, pairs, hooks, turns }
+  Row { rack, pairs, hooks, turns, placed }
 }
 
 // The bell as the player has turned it.
@@ -62,9 +71,21 @@ pub fn Row.hang(edit self, id: Int, hook: Int) {
     }
   }
 
+  claim every at, held in @hooks {
+    @placed[at]
+      == if held == id or held != old @hooks[at] { held is not none } else { old @placed[at] }
+  }
+
   claim @rack == old @rack and @turns == old @turns
 
-  if @hook_of(id) is some(from) { @hooks.swap(from, hook) } else { @hooks[hook] = id }
+  if @hook_of(id) is some(from) {
+    @hooks.swap(from, hook)
+    @placed[from] = @hooks[from] is not none
+  } else {
+    @hooks[hook] = id
+  }
+
+  @placed[hook] = true
 }
 
 pub fn Row.take_down(edit self, id: Int) {
@@ -72,9 +93,12 @@ pub fn Row.take_down(edit self, id: Int) {
     @hooks[hook] == if was == id { none } else { was }
   }
 
+  claim every hook, held in @hooks { @placed[hook] == (held is not none and old @placed[hook]) }
   claim @rack == old @rack and @turns == old @turns
 
-  if @hook_of(id) is some(hook) { @hooks[hook] = none }
+  hook = @hook_of(id) else return
+  @hooks[hook] = none
+  @placed[hook] = false
 }
 
 pub fn Row.turn(edit self, id: Int) {
@@ -84,9 +108,48 @@ pub fn Row.turn(edit self, id: Int) {
     if other != id { @turns[other] == was }
   }
 
+  claim every hook, held in @hooks { @placed[hook] == (held == id or old @placed[hook]) }
   claim @rack == old @rack and @hooks == old @hooks
 
   @turns[id] = not @turns[id]
+  if @hook_of(id) is some(hook) { @placed[hook] = true }
+}
+
+// Whether typing may leave this bell, or none, on a hook that's to show this letter, or none.
+pub fn Row.allows(self, hook: Int, held: Int?, letter: u8?) -> Bool {
+  require 0 <= hook < @hooks.size
+
+  id = held else return letter is none and not @placed[hook]
+  if not 0 <= id < @rack.bells.size { return false }
+  if @placed[hook] { return held == @hooks[hook] and letter == @bell(id).middle }
+  letter == @bell(id).middle or letter == @bell(id).edge
+}
+
+// `way` says which bell goes on each of the first hooks, so that they show these middle letters.
+pub spec fn Row.is_choice(self, way: [Int?], letters: [u8?]) -> Bool {
+  way.size == letters.size <= @hooks.size
+    and has_no_bell_twice(way)
+    and every hook, held in way { @allows(hook, held, letters[hook]) }
+}
+
+// The row with these bells on its hooks, each turned to show its letter in the middle.
+pub fn Row.retyped(self, way: [Int?], letters: [u8?]) -> Row {
+  proved require way.size == @hooks.size, @is_choice(way, letters)
+  claim never panics
+  claim result.rack == @rack and result.hooks == way and result.placed == @placed
+  claim every hook, held in way {
+    if held is some(id) {
+      letters[hook] == result.bell(id).middle
+        and (not @placed[hook] or result.turns[id] == @turns[id])
+    }
+  }
+
+  turns = List.filled_by(@turns.size, id => match way.find(some(id)) {
+    some(hook) if letters[hook] != @bell(id).middle => not @turns[id]
+    else => @turns[id]
+  })
+
+  Row { ..self, hooks: way, turns }
 }
 
 // The letter that each hook gives when it's struck in this zone, or none for an empty hook.

@@ -33,7 +33,12 @@ pub view Guide() {
   </ul>
   <div class="wide-only">
     <h3>"At a keyboard"</h3>
-    <p>"Type a letter to hang a bell with that letter in the middle."</p>
+    <p>
+      "Type a letter to hang a bell with that letter in the middle. Bells that you've typed may be "
+      "exchanged to free one for the next letter, or to solve the rack on the last, so typing "
+      "either word on an empty rack is enough. That costs no star. A bell that you or a hint moved "
+      "or turned stays as it is."
+    </p>
     <shortcuts.Sheet commands={keyboard.commands}/>
   </div>
 }
