@@ -48,6 +48,8 @@ data Model {
   faces: List<Text>,
   hooks: List<Int?>,
   chosen: Int? = none,
+  // For each hook, whether its bell is as a letter left it.
+  is_typed: List<Bool>,
   finds: List<(Text, Text)> = [],
 }
 
@@ -79,6 +81,7 @@ fn tap(tab: BrowserTab, edit model: Model, id: Int) {
     model.chosen = none
   }
 
+  if model.hooks.find(some(id)) is some(hook) { model.is_typed[hook] = false }
   model.note_find()
 }
 
@@ -86,6 +89,8 @@ fn shift(tab: BrowserTab, edit model: Model, hook: Int, step: Int) {
   id = model.hooks[hook] else return
   tab.press_in(css("#bell-{id}"), if step < 0 { "left" } else { "right" })
   if 0 <= hook + step < model.hooks.size {
+    model.is_typed[hook] = false
+    model.is_typed[hook + step] = false
     model.hooks.swap(hook, hook + step)
     model.chosen = none
     model.note_find()
@@ -112,15 +117,34 @@ fn spell(tab: BrowserTab, edit model: Model, middle: Str, edge: Str) {
   }
 }
 
-// The page picks the bell for a letter or a hint, so the model copies the row from it, and works
-// out the rest.
+// The page picks the bells for a letter or a hint, so the model copies the row from it, and works
+// out the rest. A letter may change only the next hook, and which typed bells give the others.
 fn hang_by_key(tab: BrowserTab, edit model: Model, key: Str) {
   before = readings(tab)
   tab.press(key)
   if readings(tab) == before { return }
 
-  model.faces = faces_on_show(tab)
-  model.hooks = List.filled_by(model.hooks.size, hook => bell_on_show(tab, hook))
+  faces = faces_on_show(tab)
+  hooks = List.filled_by(model.hooks.size, hook => bell_on_show(tab, hook))
+  for hook, held in hooks {
+    was = model.hooks[hook]
+    is_changed = held != was or (held is some(id) and faces[id] != model.faces[id])
+    if key != "?" {
+      letter = if model.next_hook() == hook {
+        some(key.upper_ascii())
+      } else {
+        was.map(id => Text(model.faces[id][..1]))
+      }
+
+      expect held.map(id => Text(faces[id][..1])) == letter
+      expect not is_changed or was is none or model.is_typed[hook]
+    }
+
+    if is_changed { model.is_typed[hook] = key != "?" }
+  }
+
+  model.faces = faces
+  model.hooks = hooks
   model.chosen = none
   model.note_find()
 }
@@ -182,7 +206,12 @@ fn expect_to_show(tab: BrowserTab, model: Model) {
 
 fn play(address: Str, pairs: [(Str, Str)], moves: [Move]) {
   tab = open_tab(address)
-  var model = Model { faces: faces_on_show(tab), hooks: List<Int?>.filled(pairs[0].0.size, none) }
+  hook_count = pairs[0].0.size
+  var model = Model {
+    faces: faces_on_show(tab),
+    hooks: List<Int?>.filled(hook_count, none),
+    is_typed: List.filled(hook_count, false),
+  }
 
   for move in moves {
     make(move, tab, edit model, pairs)
