@@ -65,3 +65,15 @@ test "the numbered racks can be played from first to last, and then lead to the 
   tab.visit("/")
   expect tab.address() == "/?rack=1"
 }
+
+test "hints on a friend's rack of BREAD and HONEY don't use up rack 10" {
+  tab = open_tab("{address_of(Pair { middle: "bread", edge: "honey" }, "", false)}")
+  solve_by_hints(tab)
+  tab.click("Racks")
+  expect tab.texts(css(".tally"))[0].starts_with("0 of 24 solved.")
+  expect tab.count(css("[aria-current]")) == 0
+  tab.click("Rack 10, unsolved")
+  spell(tab, "BREAD", "HONEY")
+  tab.click("Racks")
+  expect tab.is_visible("Rack 10, solved without a hint")
+}
