@@ -4,6 +4,8 @@ import ./levels { Level }
 import ./pair { Pair }
 import ./puzzle { Puzzle }
 
+part proofs/progress
+
 pub type Standing = unsolved | solved | solved_unaided
 
 // A hint only counts against the first pair, so `was_helped` is settled once there's one.

@@ -48,3 +48,17 @@ test "racks that share a word don't share their finds" {
   other = each(Pair { middle: "warm", edge: "cool" }, Pair { middle: "cool", edge: "cold" })
   expect progress.standing(Puzzle(other, "", false)) == :unsolved
 }
+
+test "a numbered rack and a link with its words keep their finds and hints apart" {
+  numbered = levels.all[each(0..24)].puzzle
+  answer = numbered.rack.answer
+  linked = Puzzle(each(answer, answer.turned()), numbered.clue, each(false, true))
+  for (first, second) in [(linked, numbered), (numbered, linked)] {
+    var progress = Progress()
+    progress.note_hint(first)
+    progress.note_pair(first, answer)
+    expect progress.found(second) == []
+    progress.note_pair(second, answer)
+    expect progress.standing(first) == :solved and progress.standing(second) == :solved_unaided
+  }
+}

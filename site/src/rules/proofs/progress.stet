@@ -1,0 +1,12 @@
+part of progress
+
+// Whatever words a link has, neither a hint nor a find on its rack changes what's kept for a
+// numbered one. The page never calls this.
+pub fn play_link(edit progress: Progress, answer: Pair, clue: Str, wants_decoy: Bool, find: Pair?) {
+  claim every level in levels.all {
+    progress.record(level.puzzle) == (old progress).record(level.puzzle)
+  }
+
+  puzzle = Puzzle(answer, clue, wants_decoy)
+  if find is some(pair) { progress.note_pair(puzzle, pair) } else { progress.note_hint(puzzle) }
+}
