@@ -18,9 +18,6 @@ only been tried in Chromium.
 
 SPEC.md doesn't settle these.
 
-- **Should a friend's rack count as a numbered one?** It does if it has the same words in the same
-  order, and both or neither have a decoy. A hint on it then costs the numbered rack's star. The
-  alternative is to save the two apart.
 - **Should the foundry skip racks that you've solved?** It may deal one again, with your find showing
   below it. There are only 155 racks of three letters, so that happens after about 15 of them.
 - **Should more be saved?** A reload loses a half-hung row and the foundry's form, and changing racks
@@ -71,6 +68,8 @@ These hold for every rack and every way of hanging it.
   player or a hint placed.
 - Noting a pair or a hint loses no find, lists none twice, and takes away no star. It changes
   nothing that's kept under another rack's name.
+- **No find or hint on a rack from a link changes a numbered rack's finds or star,** even if the two
+  have the same bells.
 - No rack that the foundry can draw at random has a numbered rack's two words, either way round.
 - The score for a solved rack goes along the hooks three times: middle, edge, and both.
 
@@ -106,6 +105,8 @@ these rules at the right time, or shows and plays what they answer.
 - The list has about 14,700 words, with plurals and other forms, and was written for this page. It
   isn't a full dictionary, so a rare word may be refused. To add one, put it in its alphabetical
   place in site/src/rules/lists/. Decoys are checked against the list as it is then.
+- Finds are saved under a rack's words. A link that has a numbered rack's words is saved apart from
+  it, and whatever the two once shared belongs to the numbered rack.
 - A pair is the same find whichever of its words is in the middle.
 - The notes belong to the bell, and not to its letters. The middles make a pentatonic scale and each
   edge is a third higher, so the order of the bells gives the tune. Vowels are held longer, which

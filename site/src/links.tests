@@ -77,3 +77,15 @@ test "hints on a friend's rack of BREAD and HONEY don't use up rack 10" {
   tab.click("Racks")
   expect tab.is_visible("Rack 10, solved without a hint")
 }
+
+test "a friend's rack doesn't show a numbered one's finds, and keeps its own" {
+  tab = open_tab("/?rack=1")
+  spell(tab, "CAT", "DOG")
+  tab.visit("/?bells=nssjba")
+  expect tab.texts(css(".finds li")) == []
+  spell(tab, "DOG", "CAT")
+  tab.reload()
+  expect tab.texts(css(".finds li")) == ["DOG / CAT"]
+  tab.visit("/?rack=1")
+  expect tab.texts(css(".finds li")) == ["CAT / DOG"]
+}

@@ -9,7 +9,7 @@ pub table Hall | title: Str       | about: Str                     | has_decoys:
   great_hall   | "The Great Hall" | "Up to six bells, and a decoy" | true
 }
 
-pub data Level { key number: Int, hall: Hall, puzzle: Puzzle }
+pub data Level { key number: Int, hall: Hall, puzzle: Puzzle } where puzzle.is_numbered
 
 const racks: List<(Hall, Text, Text, Text)> = [
   (:courtyard, "cat", "dog", "Two pets"),
@@ -46,7 +46,8 @@ pub const all = numbered()
 fn numbered() -> List<Level> {
   var levels = List<Level>()
   for index, (hall, middle, edge, clue) in racks {
-    puzzle = Puzzle(Pair { middle, edge }, clue, hall.has_decoys)
+    var puzzle = Puzzle(Pair { middle, edge }, clue, hall.has_decoys)
+    puzzle.is_numbered = true
     levels.push(Level { number: index + 1, hall, puzzle })
   }
 

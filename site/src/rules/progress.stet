@@ -12,13 +12,25 @@ pub type Standing = unsolved | solved | solved_unaided
 data Record { found: List<Pair> = [], was_helped: Bool = false }
 Record is Json
 
-// The records are keyed by the puzzles' names.
+// The records are keyed by `key_of` their puzzles.
 pub type Progress { records: Map<Text, Record> = Map() }
 pub Progress is Json
 
 pub fn Progress.new() -> Progress { Progress {} }
 
-fn Progress.record(self, puzzle: Puzzle) -> Record { @records.get(puzzle.name()) else Record {} }
+fn key_of(puzzle: Puzzle) -> Text {
+  if puzzle.is_numbered { puzzle.name() } else { link_key(puzzle.name()) }
+}
+
+// Players' browsers hold finds under the puzzles' names, so a rack from a link is kept under its
+// name too, unless a numbered rack has that one.
+fn link_key(name: Str) -> Text {
+  claim every level in levels.all { result != level.puzzle.name() }
+
+  if levels.all.any(level => level.puzzle.name() == name) { "/link/{name}" } else { name }
+}
+
+fn Progress.record(self, puzzle: Puzzle) -> Record { @records.get(key_of(puzzle)) else Record {} }
 
 // The pairs in the order that they were found, each one way round only.
 pub fn Progress.found(self, puzzle: Puzzle) -> List<Pair> { @record(puzzle).found }
@@ -37,7 +49,7 @@ pub fn Progress.note_pair(edit self, puzzle: Puzzle, pair: Pair) {
   claim @leaves_others_alone(old self, puzzle)
 
   if @has_found(puzzle, pair) { return }
-  @records.get_or_insert(puzzle.name(), Record {}).found.push(pair)
+  @records.get_or_insert(key_of(puzzle), Record {}).found.push(pair)
 }
 
 pub fn Progress.note_hint(edit self, puzzle: Puzzle) {
@@ -48,13 +60,13 @@ pub fn Progress.note_hint(edit self, puzzle: Puzzle) {
   claim if @found(puzzle).is_empty() { @record(puzzle).was_helped }
   claim @leaves_others_alone(old self, puzzle)
 
-  edit record = @records.get_or_insert(puzzle.name(), Record {})
+  edit record = @records.get_or_insert(key_of(puzzle), Record {})
   if record.found.is_empty() { record.was_helped = true }
 }
 
 spec fn Progress.leaves_others_alone(self, before: Progress, puzzle: Puzzle) -> Bool {
   every name: Text {
-    name == puzzle.name() or @records.get(name) == before.records.get(name)
+    name == key_of(puzzle) or @records.get(name) == before.records.get(name)
   }
 }
 

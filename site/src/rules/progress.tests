@@ -62,3 +62,19 @@ test "a numbered rack and a link with its words keep their finds and hints apart
     expect progress.standing(first) == :solved and progress.standing(second) == :solved_unaided
   }
 }
+
+test "a link keeps the finds that it saved earlier, unless they're a numbered rack's" {
+  (middle, edge, has_decoy, name, is_kept) = each(
+    ("moon", "wrap", false, "moon-wrap", true),
+    ("dog", "cat", false, "dog-cat", true),
+    ("cat", "dog", true, "cat-dog-decoy", true),
+    ("old", "new", false, "old-new", true),
+    ("cat", "dog", false, "cat-dog", false),
+    ("old", "new", true, "old-new-decoy", false),
+  )
+  answer = Pair { middle, edge }
+  progress =
+    json.decode<Progress>(`{"records":{"` + name + `":{"found":[` + json.encode(answer) + `]}}}`)
+  expect progress.has_found(Puzzle(answer, "", has_decoy), answer) == is_kept
+  expect progress.unsolved_levels().size == if is_kept { 24 } else { 23 }
+}

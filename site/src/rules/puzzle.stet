@@ -3,13 +3,14 @@ import random
 import ./pair { Pair }
 import ./rack { Rack }
 
-pub data Puzzle { rack: Rack, clue: Text }
+pub data Puzzle { rack: Rack, clue: Text, is_numbered: Bool = false }
 
 // The jumble and the decoy come from the words, so everyone gets the same rack, every time.
 pub fn Puzzle.new(answer: Pair, clue: Str, wants_decoy: Bool) -> Puzzle {
   claim never panics
   claim succeeds == rack.is_answer(answer)
   claim if succeeds { result.rack.answer == answer and result.clue == clue }
+  claim if succeeds { not result.is_numbered }
   claim if succeeds and not wants_decoy { result.rack.decoy is none }
 
   var seed: u64 = 0
@@ -23,6 +24,8 @@ pub fn Puzzle.new(answer: Pair, clue: Str, wants_decoy: Bool) -> Puzzle {
 
 // Two puzzles that have the same name have the same bells.
 pub fn Puzzle.name(self) -> Text {
+  claim result.size > 0 and result[0] is 'a'..='z'
+
   ending = if @rack.decoy is none { "" } else { "-decoy" }
   "{@rack.answer.middle}-{@rack.answer.edge}{ending}"
 }

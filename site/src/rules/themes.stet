@@ -85,7 +85,7 @@ fn ideas(length: Length) -> List<Idea> {
 }
 
 pub fn ideas_besides(played: Pair, length: Length) -> List<Idea> {
-  // A numbered rack's words would give that rack away, and could cost its star.
+  // A numbered rack's words would give that rack away.
   claim every idea in result {
     every level in levels.all { not idea.answer.is_same_as(level.puzzle.rack.answer) }
   }

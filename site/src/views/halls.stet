@@ -16,11 +16,7 @@ pub view Halls(current: Puzzle, on.choose) {
       <h3>{hall.title} <small>{hall.about}</small></h3>
       <div class="racks">
         for level in levels.all if level.hall == hall {
-          <RackLink
-            level={level}
-            is_current={current.name() == level.puzzle.name()}
-            on.choose={on.choose()}
-          />
+          <RackLink level={level} is_current={current == level.puzzle} on.choose={on.choose()}/>
         }
       </div>
     </section>

@@ -1,9 +1,16 @@
 part of progress
 
-// Whatever words a link has, neither a hint nor a find on its rack changes what's kept for a
+// Whatever words a link has, neither a hint nor a find on its rack changes what's kept for any
 // numbered one. The page never calls this.
-pub fn play_link(edit progress: Progress, answer: Pair, clue: Str, wants_decoy: Bool, find: Pair?) {
-  claim every level in levels.all {
+pub fn play_link(
+  edit progress: Progress,
+  answer: Pair,
+  clue: Str,
+  wants_decoy: Bool,
+  find: Pair?,
+  level: Level,
+) {
+  claim if levels.all.has(level) {
     progress.record(level.puzzle) == (old progress).record(level.puzzle)
   }
 
