@@ -1,6 +1,8 @@
+import json
 import test_tabs { BrowserTab, css, open_tab, role }
 import ./helpers { QuietSpeaker, readings, solve_by_hints, spell, status }
 import ./rules/levels
+import ./rules/progress { Progress }
 import ./sound/speaker { Speaker }
 
 with test_tabs, Speaker = QuietSpeaker {}
@@ -88,4 +90,27 @@ test "a friend's rack doesn't show a numbered one's finds, and keeps its own" {
   expect tab.texts(css(".finds li")) == ["DOG / CAT"]
   tab.visit("/?rack=1")
   expect tab.texts(css(".finds li")) == ["CAT / DOG"]
+}
+
+test "the foundry deals the last rack that's unsolved, and then any but that one" {
+  set_time_limit(120s)
+  ideas = themes.ideas_besides(levels.all[0].puzzle.rack.answer, 3)
+  left = ideas[each(0, 40, ideas.size - 1)]
+  var solved = Progress()
+  for index, idea in ideas {
+    if idea != left {
+      solved.note_pair(Puzzle(idea.answer, "", index % 2 == 0), idea.answer)
+    }
+  }
+
+  tab = open_tab("/?rack=1")
+  tab.store(:local, "progress", json.encode(solved))
+  tab.click("Foundry")
+  tab.click("3 letters")
+  tab.click("Surprise me")
+  expect tab.address().contains(disguise.hide(left.answer))
+  solve_by_hints(tab)
+  tab.click("Cast another")
+  expect not tab.address().contains(disguise.hide(left.answer))
+  expect tab.is_visible("From the foundry") and tab.count(css(".hook")) == 3
 }
