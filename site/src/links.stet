@@ -5,6 +5,7 @@ import ./rules/pair { Pair }
 import ./rules/puzzle { Puzzle }
 import ./rules/themes
 import ./rules/words { Length }
+import ./saved
 
 pub const longest_clue = 60
 
@@ -22,7 +23,7 @@ pub fn puzzle_at(code: Str, clue: Str, wants_decoy: Bool) -> Puzzle? {
 }
 
 pub fn go_to_random_rack(length: Length, wants_decoy: Bool, current: Puzzle) {
-  ideas = themes.ideas_besides(current.rack.answer, length)
+  ideas = themes.ideas_to_deal(saved.progress, current.rack.answer, length)
   idea = ideas[Random.below(ideas.size)]
   router.push(address_of(idea.answer, idea.clue, wants_decoy))
 }

@@ -1,6 +1,7 @@
 // Families of everyday words, from which the foundry draws its random racks and their clues.
 import ./levels
 import ./pair { Pair }
+import ./progress { Progress }
 import ./words { Length }
 
 table Theme | clue: Str                          | members: Str {
@@ -92,4 +93,9 @@ pub fn ideas_besides(played: Pair, length: Length) -> List<Idea> {
 
   taken = levels.all.map(level => level.puzzle.rack.answer) + [played]
   ideas(length).filter(idea => not idea.answer.is_among(taken))
+}
+
+// What the foundry may deal next.
+pub fn ideas_to_deal(_progress: Progress, played: Pair, length: Length) -> List<Idea> {
+  ideas_besides(played, length)
 }

@@ -1,4 +1,3 @@
-import ./progress { Progress }
 import ./puzzle { Puzzle }
 
 test "every word in a family is in the word list" {
@@ -37,4 +36,41 @@ test "after any random racks, a numbered one is still unsolved, and its star can
     progress.note_pair(level.puzzle, level.puzzle.rack.answer)
     expect progress.standing(level.puzzle) == :solved_unaided
   }
+}
+
+data Visit { n: u16, is_turned: Bool, has_decoy: Bool, takes_hint: Bool, solves: Bool }
+type Visits = List<Visit> where it.size <= 6
+
+test "the foundry passes over just the racks that were solved, however they were cast" (
+  extra: u8,
+  visits: Visits,
+) {
+  length: Length = 3 + extra % 4
+  played = ideas(length)[0].answer
+  others = ideas_besides(played, length)
+  var progress = Progress(), unsolved = copy others
+  for visit in visits {
+    answer = others[visit.n % others.size].answer
+    dealt = Puzzle(if visit.is_turned { answer.turned() } else { answer }, "", visit.has_decoy)
+    if visit.takes_hint { progress.note_hint(dealt) }
+    if visit.solves {
+      // Any of its pairs solves a rack.
+      progress.note_pair(dealt, dealt.rack.pairs()[0])
+      unsolved.retain(idea => idea.answer != answer)
+    }
+  }
+
+  expect ideas_to_deal(progress, played, length) == unsolved
+}
+
+test "when there's no other left, it may deal any but the current one, even if that's unsolved" {
+  played = ideas(3)[1].answer
+  others = ideas_besides(played, 3)
+  var progress = Progress()
+  for idea in others {
+    progress.note_pair(Puzzle(idea.answer, "", false), idea.answer)
+  }
+
+  expect ideas_to_deal(progress, played, 3) == others
+  expect ideas_to_deal(progress, others[0].answer, 3).map(idea => idea.answer) == [played]
 }
