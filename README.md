@@ -18,8 +18,6 @@ only been tried in Chromium.
 
 SPEC.md doesn't settle these.
 
-- **Should the foundry skip racks that you've solved?** It may deal one again, with your find showing
-  below it. There are only 155 racks of three letters, so that happens after about 15 of them.
 - **Should more be saved?** A reload loses a half-hung row and the foundry's form, and changing racks
   loses the row. A browser that's killed may also lose its last minute of finds.
 - **Should a link have a check letter?** One that's cut short may lose its decoy or its clue without
@@ -38,6 +36,7 @@ SPEC.md doesn't settle these.
 - A clue points to one pair, but some racks hide others. The page says how many are left.
 - **Hint** puts one bell right. A rack whose first pair was found without one gets a star.
 - **Foundry** casts racks at random, or from your own two words, with a link to send to a friend.
+  It passes over words whose rack you've solved, until no other rack of that size is left.
 
 The pairs that you've found and the sound setting are kept in the browser. A half-hung row isn't.
 What you write for a friend stays in the foundry until the page is reloaded.
@@ -70,7 +69,9 @@ These hold for every rack and every way of hanging it.
   nothing that's kept under another rack's name.
 - **No find or hint on a rack from a link changes a numbered rack's finds or star,** even if the two
   have the same bells.
-- No rack that the foundry can draw at random has a numbered rack's two words, either way round.
+- No rack that the foundry can draw at random has a numbered rack's two words, either way round, or
+  the current rack's. Nor does it have those of a solved rack from a link, with a decoy or without,
+  as long as there's another to draw.
 - The score for a solved rack goes along the hooks three times: middle, edge, and both.
 
 The proofs stop at rules/ and the score. They take the word list as it is, and say nothing about
@@ -95,8 +96,8 @@ these rules at the right time, or shows and plays what they answer.
   equally near pairs a hint leads to.
 - Which bells a letter takes when several would do: the first on the mat, the clue's pair, and that
   the choice gives nothing away while a hook is empty.
-- Links, that there are random racks of each size to draw, and the reason that the foundry gives for
-  refusing two words.
+- Links, that there are random racks of each size to draw, that the foundry passes over none but
+  those that were solved, and the reason that it gives for refusing two words.
 - All that the page shows and does, including the count of hidden pairs, tapping, dragging, the keys
   and the layout. Random games on two racks are compared with a plain model after every move.
 
@@ -107,7 +108,8 @@ these rules at the right time, or shows and plays what they answer.
   place in site/src/rules/lists/. Decoys are checked against the list as it is then.
 - Finds are saved under a rack's words. A link that has a numbered rack's words is saved apart from
   it, and whatever the two once shared belongs to the numbered rack.
-- A pair is the same find whichever of its words is in the middle.
+- A pair is the same find whichever of its words is in the middle. So the foundry also passes over
+  two words that you solved the other way round, on a friend's rack.
 - The notes belong to the bell, and not to its letters. The middles make a pentatonic scale and each
   edge is a third higher, so the order of the bells gives the tune. Vowels are held longer, which
   gives each word its rhythm.

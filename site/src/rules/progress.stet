@@ -2,7 +2,7 @@
 import json { Json }
 import ./levels { Level }
 import ./pair { Pair }
-import ./puzzle { Puzzle }
+import ./puzzle { Puzzle, name_of }
 
 part proofs/progress
 
@@ -83,6 +83,27 @@ pub fn Progress.standing(self, puzzle: Puzzle) -> Standing {
   } else {
     :solved_unaided
   }
+}
+
+// Whether a rack from a link with these two words has been solved, either way round, with a decoy
+// or without. This goes by names, since casting the racks would take a search for each decoy.
+pub fn Progress.has_solved_link(self, answer: Pair) -> Bool {
+  claim every puzzle: Puzzle {
+    if not puzzle.is_numbered
+        and puzzle.rack.answer.is_same_as(answer)
+        and @standing(puzzle) != :unsolved {
+      result
+    }
+  }
+
+  turned = answer.turned()
+  names = [
+    name_of(answer, false),
+    name_of(answer, true),
+    name_of(turned, false),
+    name_of(turned, true),
+  ]
+  names.any(name => @records.get(link_key(name)) is some(record) and not record.found.is_empty())
 }
 
 pub fn Progress.unsolved_levels(self) -> List<Level> {

@@ -26,6 +26,10 @@ pub fn Puzzle.new(answer: Pair, clue: Str, wants_decoy: Bool) -> Puzzle {
 pub fn Puzzle.name(self) -> Text {
   claim result.size > 0 and result[0] is 'a'..='z'
 
-  ending = if @rack.decoy is none { "" } else { "-decoy" }
-  "{@rack.answer.middle}-{@rack.answer.edge}{ending}"
+  name_of(@rack.answer, @rack.decoy is not none)
+}
+
+pub fn name_of(answer: Pair, has_decoy: Bool) -> Text {
+  ending = if has_decoy { "-decoy" } else { "" }
+  "{answer.middle}-{answer.edge}{ending}"
 }

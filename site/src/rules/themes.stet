@@ -95,7 +95,16 @@ pub fn ideas_besides(played: Pair, length: Length) -> List<Idea> {
   ideas(length).filter(idea => not idea.answer.is_among(taken))
 }
 
-// What the foundry may deal next.
-pub fn ideas_to_deal(_progress: Progress, played: Pair, length: Length) -> List<Idea> {
-  ideas_besides(played, length)
+// What the foundry may deal next. A rack that has been solved would open with its answer showing.
+pub fn ideas_to_deal(progress: Progress, played: Pair, length: Length) -> List<Idea> {
+  spec besides = ideas_besides(played, length)
+  claim result.is_empty() == besides.is_empty()
+  claim every idea in result { besides.has(idea) and not idea.answer.is_same_as(played) }
+  claim if besides.any(idea => not progress.has_solved_link(idea.answer)) {
+    every idea in result { not progress.has_solved_link(idea.answer) }
+  }
+
+  others = ideas_besides(played, length)
+  unsolved = others.filter(idea => not progress.has_solved_link(idea.answer))
+  if unsolved.is_empty() { others } else { unsolved }
 }
