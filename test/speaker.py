@@ -27,14 +27,15 @@ window.heard = { left: [], right: [] };
 window.audio = new AudioContext();
 window.isListening = (async () => {
   const recorder = `registerProcessor("recorder", class extends AudioWorkletProcessor {
-    process([input]) { this.port.postMessage(input); return true; }
+    process([input]) { this.port.postMessage([currentFrame, ...input]); return true; }
   })`;
   await audio.suspend();
   await audio.audioWorklet.addModule(
     URL.createObjectURL(new Blob([recorder], { type: "text/javascript" })));
   const node = new AudioWorkletNode(
     audio, "recorder", { channelCount: 2, channelCountMode: "explicit" });
-  node.port.onmessage = ({ data: [left = new Float32Array(128), right = left] }) => {
+  node.port.onmessage = ({ data: [frame, left = new Float32Array(128), right = left] }) => {
+    heard.firstFrame ??= frame;
     heard.left.push(...left);
     heard.right.push(...right);
   };
@@ -188,7 +189,8 @@ class QuietFiles(http.server.SimpleHTTPRequestHandler):
         pass
 
 
-def main():
+def listen_to_rack(number, play):
+    """Serves the built site, and gives `play` a tab that has this rack open."""
     signal.signal(signal.SIGALRM, lambda *_: sys.exit("This has taken too long."))
     signal.alarm(180)
     files = functools.partial(QuietFiles, directory=os.environ["SITE"])
@@ -197,10 +199,11 @@ def main():
     with tempfile.TemporaryDirectory(ignore_cleanup_errors=True) as profile:
         tab = Tab(profile)
         try:
-            tab.open(f"http://127.0.0.1:{server.server_port}/?rack=16")
-            play_fire_and_wood(tab)
+            tab.open(f"http://127.0.0.1:{server.server_port}/?rack={number}")
+            play(tab)
         finally:
             tab.close()
 
 
-main()
+if __name__ == "__main__":
+    listen_to_rack(16, play_fire_and_wood)
