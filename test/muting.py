@@ -9,6 +9,10 @@ from speaker import AUDIBLE, listen_to_rack, peak
 NOTHING = 0.00001
 TOGGLE = "document.querySelector('[aria-label=Sound]').click()"
 
+# The page hears what a frame saves just as it hears another tab.
+OTHER_TAB = """(muted => document.body.appendChild(document.createElement('iframe'))
+  .contentWindow.localStorage.setItem('muted', muted))"""
+
 
 def moment_of(tab, code=""):
     """Runs the code, and returns how far into the recording that was, by the audio's clock."""
@@ -50,4 +54,40 @@ def mute_the_finale(tab):
     wait_for_a_note(tab)
 
 
-listen_to_rack(16, mute_the_finale)
+# Each way of turning the sound off, and then of turning it on again.
+WAYS = {
+    "by the button": (TOGGLE, TOGGLE),
+    "by another tab": (OTHER_TAB + "(true)", OTHER_TAB + "(false)"),
+    "for only an instant": (f"{TOGGLE}; {TOGGLE}", ""),
+}
+
+
+def strike_every_note(tab):
+    tab.run("document.querySelectorAll('.tile').forEach(tile => tile.click())")
+    wait_for_a_note(tab)
+
+
+def mute_in_every_way(tab):
+    for way, (turn_off, turn_on) in WAYS.items():
+        print(f"Notes that are silenced {way} are gone, with their echo, and stay gone.")
+        strike_every_note(tab)
+        muted = moment_of(tab, turn_off)
+        expect_silence(tab, muted + 0.25, muted + 0.4)
+        expect_silence(tab, muted + 0.25, moment_of(tab, turn_on) + 0.4)
+
+    print("Nor do notes come back that were silenced while a phone had suspended the sound.")
+    strike_every_note(tab)
+    tab.run("audio.suspend()")
+    muted = moment_of(tab, f"{TOGGLE}; {TOGGLE}")
+    tab.run("audio.resume()")
+    expect_silence(tab, muted + 0.01, muted + 0.4)
+    strike_every_note(tab)
+
+
+def play(tab):
+    mute_the_finale(tab)
+    tab.wait_for("document.querySelector('.now') === null", "the finale doesn't end")
+    mute_in_every_way(tab)
+
+
+listen_to_rack(16, play)
