@@ -91,7 +91,9 @@ these rules at the right time, or shows and plays what they answer.
 - That the page plays the score on the right bells, for each size of rack, with a decoy and without.
 - The sound. Tests measure the synthesized samples, and test/speaker.py records what the built page
   sends to Chromium's speaker on one rack: the pitch, the side, two notes at once, no clipping, and
-  that it comes back after being suspended. Nothing judges the timbre.
+  that it comes back after being suspended. test/muting.py checks that turning it off, in this tab or
+  another, silences every note and its echo within a quarter of a second, and that none comes back.
+  Nothing judges the timbre.
 - That finds and hints are noted and saved, the names that they're saved under, and which of two
   equally near pairs a hint leads to.
 - Which bells a letter takes when several would do: the first on the mat, the clue's pair, and that
@@ -115,6 +117,8 @@ these rules at the right time, or shows and plays what they answer.
   gives each word its rhythm.
 - Of several exchanges that are as good, typing makes one that moves the fewest bells. A bell stops
   counting as typed if another pushes it aside, or if it's dragged and dropped on its own hook.
+- A tune goes on along the row while the sound is off, so its later notes are heard if it's put back
+  on.
 - A chosen hook is forgotten once any bell is hung, even by a hint.
 - A held key makes its move once, except for Left, Right and Backspace, which repeat.
 - A link disguises its words, but doesn't keep them secret.

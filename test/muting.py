@@ -10,16 +10,18 @@ NOTHING = 0.00001
 TOGGLE = "document.querySelector('[aria-label=Sound]').click()"
 
 # The page hears what a frame saves just as it hears another tab.
-OTHER_TAB = """(muted => document.body.appendChild(document.createElement('iframe'))
-  .contentWindow.localStorage.setItem('muted', muted))"""
+OTHER_TAB = """await (muted => new Promise(arrived => {
+  addEventListener('storage', arrived, { once: true });
+  document.body.appendChild(document.createElement('iframe'))
+    .contentWindow.localStorage.setItem('muted', muted);
+}))"""
 
 
 def moment_of(tab, code=""):
     """Runs the code, and returns how far into the recording that was, by the audio's clock."""
-    return tab.run(f"""(() => {{
-      const seconds = audio.currentTime - heard.firstFrame / audio.sampleRate;
+    return tab.run(f"""(async () => {{
       {code};
-      return seconds;
+      return audio.currentTime - heard.firstFrame / audio.sampleRate;
     }})()""")
 
 
@@ -29,10 +31,8 @@ def loudness(tab, start, end):
     return peak(tab.run(f"['left', 'right'].flatMap(side => heard[side].slice({first}, {last}))"))
 
 
-def wait_for_a_note(tab):
-    tab.wait_for(
-        f"heard.left.slice(-0.1 * audio.sampleRate).some(sample => sample > {AUDIBLE / 2})",
-        "no note is heard")
+def expect_a_note(tab, start):
+    assert loudness(tab, start, start + 0.2) > AUDIBLE / 2, "no note is heard"
 
 
 def expect_silence(tab, start, end):
@@ -44,14 +44,13 @@ def mute_the_finale(tab):
     print("A quarter of a second after the sound is turned off, the finale is silent.")
     tab.press(*"fire")
     tab.wait_for("document.querySelector('.now')?.textContent === 'together'", "there's no duet")
-    wait_for_a_note(tab)
+    expect_a_note(tab, moment_of(tab))
     muted = moment_of(tab, TOGGLE)
     expect_silence(tab, muted + 0.25, muted + 0.5)
 
     print("The notes that are struck once it's on again are heard.")
     tab.run(TOGGLE)
-    tab.run("document.querySelector('.middle .tile').click()")
-    wait_for_a_note(tab)
+    expect_a_note(tab, moment_of(tab, "document.querySelector('.middle .tile').click()"))
 
 
 # Each way of turning the sound off, and then of turning it on again.
@@ -63,8 +62,8 @@ WAYS = {
 
 
 def strike_every_note(tab):
-    tab.run("document.querySelectorAll('.tile').forEach(tile => tile.click())")
-    wait_for_a_note(tab)
+    strike = "document.querySelectorAll('.tile').forEach(tile => tile.click())"
+    expect_a_note(tab, moment_of(tab, strike))
 
 
 def mute_in_every_way(tab):

@@ -6,10 +6,17 @@ import ./sound/score { Beat }
 import ./sound/speaker { Speaker }
 import ./sound/tuning
 
-live muting = storage.slot("muted", false)
+live muting = storage.slot("muted", false, on.outside_change: silence_if_muted())
 pub live is_muted = @muting.value
 
-pub fn toggle_sound() { @muting.set(not @is_muted) }
+pub fn toggle_sound() {
+  @muting.set(not @is_muted)
+  silence_if_muted()
+}
+
+fn silence_if_muted() {
+  if @is_muted { Speaker.silence() }
+}
 
 // `count` is how many blows the bell has had, with this one.
 pub data Blow { key count: Int, zone: Zone }

@@ -180,6 +180,25 @@ test "turning the sound off silences the music that's playing" {
   expect pitches()[start..] == [9]
 }
 
+test "turning it off ends the notes that are ringing in every tab, and turning it on doesn't" {
+  (one, other) = (open_tab("/"), open_tab("/"))
+  one.click("Sound")
+  expect Speaker.silence.calls.size == 2
+  other.click("Sound")
+  expect Speaker.silence.calls.size == 2
+}
+
+test "a finale goes on while the sound is off, and only its later notes are heard" {
+  tab = open_tab("/")
+  start = solve(tab)
+  wait(1s)
+  tab.click("Sound")
+  wait(1800ms)
+  tab.click("Sound")
+  wait(1m)
+  expect pitches()[start..] == [9] + dog + both
+}
+
 test "playing it again starts over, and never plays twice at once" {
   tab = open_tab("/")
   start = solve(tab)

@@ -7,6 +7,8 @@ pub data QuietSpeaker {}
 
 pub QuietSpeaker is Speaker {
   fn play(self, _note: Note, _pan: F64) {}
+
+  fn silence(self) {}
 }
 
 // The pitch of each note that has been played, in semitones above the tonic.
