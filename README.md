@@ -14,15 +14,6 @@ both together. The page synthesizes all of its sound.
 It's written in Stet, whose pages are experimental. It needs Node 22.15 or later to build, and has
 only been tried in Chromium.
 
-## Open questions for the owner
-
-SPEC.md doesn't settle these.
-
-- **Should more be saved?** A reload loses a half-hung row and the foundry's form, and changing racks
-  loses the row. A browser that's killed may also lose its last minute of finds.
-- **Should a link have a check letter?** One that's cut short may lose its decoy or its clue without
-  a warning, or now and then open another rack, as CAMEL and KOALA become CAM and ELK.
-
 ## How to play
 
 - Tap a bell to hang it, and tap it again to swap its letters. Drag it to another hook, or back to
@@ -38,8 +29,16 @@ SPEC.md doesn't settle these.
 - **Foundry** casts racks at random, or from your own two words, with a link to send to a friend.
   It passes over words whose rack you've solved, until no other rack of that size is left.
 
-The pairs that you've found and the sound setting are kept in the browser. A half-hung row isn't.
-What you write for a friend stays in the foundry until the page is reloaded.
+The pairs that you've found and the sound setting are kept in the browser.
+
+## Limits
+
+- A half-hung row isn't saved, so it's lost on a reload or a change of rack. What you write for a
+  friend stays in the foundry only until the page is reloaded.
+- A browser that's killed may lose its last minute of finds.
+- A link has no check letter. One that's cut short may lose its decoy or its clue without a warning,
+  or now and then open another rack, as CAMEL and KOALA become CAM and ELK.
+- The word list isn't a full dictionary, so a rare word may be refused.
 
 ## The rules, and how they're kept
 
@@ -83,7 +82,8 @@ these rules at the right time, or shows and plays what they answer.
 
 - The build stops if a word list is out of order, repeats a word, or has one that isn't lower-case
   letters of its length. The proofs rest on that.
-- Hanging or turning a bell checks on every call that the bell and the hook exist.
+- Hanging or turning a bell checks on every call that the bell and the hook exist, and typing that
+  its hook is empty.
 
 ### Only tested
 
@@ -101,13 +101,14 @@ these rules at the right time, or shows and plays what they answer.
 - Links, that there are random racks of each size to draw, that the foundry passes over none but
   those that were solved, and the reason that it gives for refusing two words.
 - All that the page shows and does, including the count of hidden pairs, tapping, dragging, the keys
-  and the layout. Random games on two racks are compared with a plain model after every move.
+  and the layout. Random games on two racks are compared with a plain model after every move, and so
+  is typing on racks whose bells share letters.
 
 ## Decisions
 
-- The list has about 14,700 words, with plurals and other forms, and was written for this page. It
-  isn't a full dictionary, so a rare word may be refused. To add one, put it in its alphabetical
-  place in site/src/rules/lists/. Decoys are checked against the list as it is then.
+- The list has about 14,700 words, with plurals and other forms, and was written for this page. To
+  add one, put it in its alphabetical place in site/src/rules/lists/. Decoys are checked against the
+  list as it is then.
 - Finds are saved under a rack's words. A link that has a numbered rack's words is saved apart from
   it, and whatever the two once shared belongs to the numbered rack.
 - A pair is the same find whichever of its words is in the middle. So the foundry also passes over
