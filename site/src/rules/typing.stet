@@ -52,6 +52,7 @@ fn choices(row: Row, letters: [u8?]) -> List<List<Int?>> {
 
   var ways: List<List<Int?>> = [[]]
   for hook in 0..letters.size {
+    // These are all of the choices for the hooks so far, so none ever has to be taken back.
     invariant every way: List<Int?> { ways.has(way) == row.is_choice(way, letters[..hook]) }
 
     ways = one_hook_further(row, ways, letters[..hook + 1])
@@ -72,9 +73,7 @@ fn one_hook_further(row: Row, starts: [List<Int?>], letters: [u8?]) -> List<List
   hook = letters.size - 1
   allowed = offers(row, hook, letters[hook])
   ways = starts.flat_map(start => continuations(start, allowed))
-  prove every way in ways { row.is_choice(way, letters) } by {
-    choice_by_last_hook(row, way, letters)
-  }
+  prove every way in ways { row.is_choice(way, letters) }
 
   prove every way: List<Int?> {
     if row.is_choice(way, letters) { ways.has(way) }

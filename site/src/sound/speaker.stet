@@ -8,6 +8,7 @@ const fade_seconds = 0.05
 pub port Speaker {
   // `pan` is from -1 for the far left to 1 for the far right.
   play(note: Note, pan: F64)
+
   // Ends every note that has been played so far, with its echo.
   silence()
 }
