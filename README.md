@@ -60,8 +60,8 @@ These hold for every rack and every way of hanging it.
   leads to, and never panics. That pair is a nearest one that hasn't been found, as long as any is
   left. One hint for each hook solves any row, and a solved row is left alone.
 - **Typing either word of any pair solves an empty rack,** from its first hook, with that word in the
-  middle. On any row, a letter is refused only if no exchange would free a bell for it, and the last
-  one solves the rack if any exchange would.
+  middle. On any row, the search for an exchange misses none that's allowed, whether to free a bell
+  or to solve the rack.
 - **Typing never changes a middle letter that's showing,** and never moves or turns a bell that the
   player or a hint placed.
 - Noting a pair or a hint loses no find, lists none twice, and takes away no star. It changes
@@ -96,8 +96,9 @@ these rules at the right time, or shows and plays what they answer.
   Nothing judges the timbre.
 - That finds and hints are noted and saved, the names that they're saved under, and which of two
   equally near pairs a hint leads to.
-- Which bells a letter takes when several would do: the first on the mat, the clue's pair, and that
-  the choice gives nothing away while a hook is empty.
+- Which exchanges are allowed beside bells that were placed by hand, and which bells a letter takes
+  when several would do: the first on the mat, the clue's pair, and that the choice gives nothing
+  away while a hook is empty.
 - Links, that there are random racks of each size to draw, that the foundry passes over none but
   those that were solved, and the reason that it gives for refusing two words.
 - All that the page shows and does, including the count of hidden pairs, tapping, dragging, the keys

@@ -14,6 +14,12 @@ pub fn give(edit row: Row, found: [Pair]) -> Int? {
   claim (result is none) == ((old row).solution() is not none)
   claim if result is none { row == old row }
   claim row.rack == old row.rack
+
+  // Typing won't undo a hint.
+  claim every hook, held in row.hooks {
+    if result is some(id) and held == id { row.placed[hook] }
+  }
+
   claim if result is some(id) {
     any goal: Pair {
       is_wanted(row.rack, found, goal) and is_step(old row, row, goal, id) and every other: Pair {
