@@ -139,7 +139,10 @@ fn make(move: Move, edit row: Row, edit model: Model) {
       row.hang(id % bell_count, hook % hook_count)
       _ = model.typed.swap_remove(id % bell_count)
     }
-    :turn(id) => row.turn(id % bell_count)
+    :turn(id) => {
+      row.turn(id % bell_count)
+      _ = model.typed.swap_remove(id % bell_count)
+    }
     :take_down(id) => row.take_down(id % bell_count)
     :hint => { _ = hint.give(edit row, []) }
   }
@@ -158,4 +161,15 @@ test "typing among other moves agrees with a plain model" (n: u8, seed: u8, move
   var row = Row(rack_with_decoy(middle, edge, seed))
   var model = Model { bells: row.rack.bells, hooks: row.hooks, typed: Set() }
   for move in moves { make(move, edit row, edit model) }
+}
+
+test "a bell that has one letter twice is left alone once it's turned, though it looks the same" {
+  var row = Row(rack_with_decoy("tote", "test"))
+  expect row.bell(0) == Bell { middle: 't', edge: 't' }
+  var model = Model { bells: row.rack.bells, hooks: row.hooks, typed: Set() }
+  moves: List<Move> = [:right_word(0), :turn(1), :turn(0), :take_down(2), :take_down(4)]
+  for move in moves { make(move, edit row, edit model) }
+  expect row.hook_of(0) == 2
+  make(:right_word(1), edit row, edit model)
+  expect row.hook_of(0) == 2 and row.is_full()
 }
