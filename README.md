@@ -29,10 +29,35 @@ only been tried in Chromium.
 - **Foundry** casts racks at random, or from your own two words, with a link to send to a friend.
   It passes over words whose rack you've solved, until no other rack of that size is left.
 
-The pairs that you've found and the sound setting are kept in the browser.
+The pairs that you've found, your hints and the sound setting are kept in the browser.
+
+### The daily rack
+
+- **Daily** opens a calendar with your streak, your best streak and today's rack. Any day up to today
+  can be opened, and shows whether it was solved on time, late or not at all, its star, and how many
+  of its pairs you've found. Once all 24 numbered racks are solved, the page opens at today's rack.
+- Day 1 is Monday 4 January 2027. There are 364 racks, which then come round again while the numbers
+  go on. Each date keeps its own finds and hints, apart from other dates, numbered racks and links.
+- Monday and Tuesday have four letters, Wednesday and Thursday five, and Friday and Saturday six.
+  Tuesday, Thursday and Saturday have a decoy. Sunday is a hunt: four or five letters, a decoy, and
+  at least three pairs.
+- A day's address is like `/?day=2027-03-01`. A date after today, one before day 1, or text that's no
+  date shows no bells or clue.
+- Today is the date in the device's own time zone. At midnight the open rack stays as it is, and the
+  calendar and the streak move on. If the date goes back, nothing that's saved is lost.
+- A day is **on time** if you find its first pair while it's today, with hints or without, and
+  otherwise it's late. Your **streak** is the unbroken run of on-time days that ends today, or
+  yesterday if today isn't solved yet. Your best is the longest run anywhere in the calendar.
+- Once a day has a find, **Share** copies its result and its address, or shows them if copying is
+  refused. Only hints before the first pair count, and the streak is the run that ends on that day.
+  A late day has "played late" in its place.
+
+      Two Words From Every Chime 63: 2/5 pairs, 1 hint, streak 4
 
 ## Limits
 
+- The page trusts the device's clock. Whoever changes it can open a day early, or solve an old one on
+  time.
 - A half-hung row isn't saved, so it's lost on a reload or a change of rack. What you write for a
   friend stays in the foundry only until the page is reloaded.
 - A browser that's killed may lose its last minute of finds.
