@@ -9,7 +9,7 @@ pub table Hall | title: Str       | about: Str                     | has_decoys:
   great_hall   | "The Great Hall" | "Up to six bells, and a decoy" | true
 }
 
-pub data Level { key number: Int, hall: Hall, puzzle: Puzzle } where puzzle.is_numbered
+pub data Level { key number: Int, hall: Hall, puzzle: Puzzle } where puzzle.source == :numbered
 
 const racks: List<(Hall, Text, Text, Text)> = [
   (:courtyard, "cat", "dog", "Two pets"),
@@ -47,7 +47,7 @@ fn numbered() -> List<Level> {
   var levels = List<Level>()
   for index, (hall, middle, edge, clue) in racks {
     var puzzle = Puzzle(Pair { middle, edge }, clue, hall.has_decoys)
-    puzzle.is_numbered = true
+    puzzle.source = :numbered
     levels.push(Level { number: index + 1, hall, puzzle })
   }
 

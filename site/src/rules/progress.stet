@@ -19,7 +19,7 @@ pub Progress is Json
 pub fn Progress.new() -> Progress { Progress {} }
 
 fn key_of(puzzle: Puzzle) -> Text {
-  if puzzle.is_numbered { puzzle.name() } else { link_key(puzzle.name()) }
+  if puzzle.source == :numbered { puzzle.name() } else { link_key(puzzle.name()) }
 }
 
 // Players' browsers hold finds under the puzzles' names, so a rack from a link is kept under its
@@ -89,7 +89,7 @@ pub fn Progress.standing(self, puzzle: Puzzle) -> Standing {
 // or without. This goes by names, since casting the racks would take a search for each decoy.
 pub fn Progress.has_solved_link(self, answer: Pair) -> Bool {
   claim every puzzle: Puzzle {
-    if not puzzle.is_numbered
+    if puzzle.source == :link
         and puzzle.rack.answer.is_same_as(answer)
         and @standing(puzzle) != :unsolved {
       result

@@ -1,16 +1,20 @@
 // A rack, with the clue that goes above it.
 import random
+import ./days { Day }
 import ./pair { Pair }
 import ./rack { Rack }
 
-pub data Puzzle { rack: Rack, clue: Text, is_numbered: Bool = false }
+// Where a puzzle comes from decides where its finds are kept.
+pub type Source = link | numbered | daily(Day)
+
+pub data Puzzle { rack: Rack, clue: Text, source: Source = :link }
 
 // The jumble and the decoy come from the words, so everyone gets the same rack, every time.
 pub fn Puzzle.new(answer: Pair, clue: Str, wants_decoy: Bool) -> Puzzle {
   claim never panics
   claim succeeds == rack.is_answer(answer)
   claim if succeeds { result.rack.answer == answer and result.clue == clue }
-  claim if succeeds { not result.is_numbered }
+  claim if succeeds { result.source == :link }
   claim if succeeds and not wants_decoy { result.rack.decoy is none }
 
   var seed: u64 = 0
