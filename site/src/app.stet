@@ -1,19 +1,27 @@
 // A word puzzle that's played on two-tone bronze bells.
 import icons { Icon }
 import router
+import time { Date }
 import ./links
+import ./rules/daily
+import ./rules/days { Day, Refusal }
 import ./rules/levels { Level }
 import ./rules/puzzle { Puzzle }
 import ./saved
 import ./sound/speaker { BrowserSpeaker, Speaker }
+import ./today
 import ./views/board { Board }
-import ./views/dead_end { DeadEnd }
+import ./views/dead_end { ClosedDay, DeadEnd }
+import ./views/wording
 
 with Speaker = BrowserSpeaker {}
 
 view Page(rack: Int = 0, bells: Text? = none, decoy: Bool = false, clue: Text = "") at "/" {
   if bells is some(code) {
     <CastRack key={(code, decoy)} code={code} clue={clue} wants_decoy={decoy}/>
+  } else if router.query("day") is some(written) {
+    // A parameter would take an empty day for none, and the page wouldn't say what's wrong with it.
+    <DayAt written={written}/>
   } else if levels.find(rack) is some(level) {
     <NumberedRack key={level.number} level={level}/>
   } else {
@@ -42,6 +50,27 @@ view NumberedRack(level: Level) {
         <AnotherRack like={level.puzzle} label="All {levels.all.size} solved! Cast another"/>
       }
     }
+  </Board>
+}
+
+type Opening = open(Day) | closed(Refusal)
+
+fn try_opening(written: Str, date: Date) -> Opening {
+  :open(days.to_open(written, date) catch refusal { return :closed(refusal) })
+}
+
+view DayAt(written: Str) {
+  match try_opening(written, today.date) {
+    :open(day) => <DailyRack key={day} day={day}/>
+    :closed(refusal) => <ClosedDay refusal={refusal}/>
+  }
+}
+
+view DailyRack(day: Day) {
+  live puzzle = daily.puzzle_for(day)
+
+  <Board puzzle={@puzzle} heading="Day {day} · {wording.long_date(day)}">
+    view onward() {}
   </Board>
 }
 

@@ -17,8 +17,8 @@ pub helper game(puzzle: Puzzle, bells: chime) {
   var chosen_hook: Int? = none
 
   pub live solution = @row.solution()
-  pub live found = saved.progress.found(puzzle)
-  pub live unfound = @row.pairs.filter(pair => not saved.progress.has_found(puzzle, pair))
+  pub live found = saved.found(puzzle)
+  pub live unfound = @row.pairs.filter(pair => not pair.is_among(@found))
 
   // Where the next bell goes, unless every hook is taken.
   pub live next_hook = if @chosen_hook is some(hook) and @row.hooks[hook] is none {

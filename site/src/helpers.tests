@@ -1,5 +1,7 @@
 // What the page's tests share.
+import clock { FakeClock }
 import test_tabs { BrowserTab, css, role }
+import time
 import ./sound/speaker { Speaker }
 import ./sound/tuning { Note }
 
@@ -9,6 +11,11 @@ pub QuietSpeaker is Speaker {
   fn play(self, _note: Note, _pan: F64) {}
 
   fn silence(self) {}
+}
+
+// Without this, a test starts on Monday 1 March 2027, just after 09:00 UTC.
+pub fn clock_at(written: Str) -> FakeClock {
+  FakeClock { ms: (time.parse(written) else panic("that's no time")).ms() }
 }
 
 // The pitch of each note that has been played, in semitones above the tonic.
@@ -22,6 +29,10 @@ pub fn readings(tab: BrowserTab) -> Text {
 pub fn status(tab: BrowserTab) -> Text { tab.texts(css(".status-line")).join(" ") }
 
 pub fn advice(tab: BrowserTab) -> Text { tab.texts(css(".advice")).join(" ") }
+
+pub fn type_word(tab: BrowserTab, word: Str) {
+  for letter in word.chars { tab.press("{letter}") }
+}
 
 pub fn solve_by_hints(tab: BrowserTab) {
   for _ in 0..tab.count(css(".hook")) { tab.click("Hint") }

@@ -1,5 +1,6 @@
 // The addresses of racks that aren't numbered. An address holds all that's needed to set its rack.
 import router
+import ./rules/days { Day }
 import ./rules/disguise
 import ./rules/pair { Pair }
 import ./rules/puzzle { Puzzle }
@@ -12,6 +13,8 @@ pub const longest_clue = 60
 pub fn address_of(answer: Pair, clue: Str, wants_decoy: Bool) -> Href {
   "/?bells={disguise.hide(answer)}&decoy={wants_decoy}&clue={clue}"
 }
+
+pub fn address_of_day(day: Day) -> Href { "/?day={days.date_of(day)}" }
 
 // Anyone can edit an address, so its words are checked and its decoy is searched for afresh.
 pub fn puzzle_at(code: Str, clue: Str, wants_decoy: Bool) -> Puzzle? {

@@ -1,5 +1,7 @@
 // The sentences that tell the player how things stand.
+import time { YearMonth }
 import ../rules/bell { Bell, Zone }
+import ../rules/days { Day }
 import ../rules/pair { Pair }
 import ../rules/row { Row }
 
@@ -15,6 +17,13 @@ pub fn bell_label(row: Row, id: Int) -> Text {
 }
 
 pub fn pair_name(pair: Pair) -> Text { "{pair.middle} / {pair.edge}".upper_ascii() }
+
+pub fn month_name(month: YearMonth) -> Text { "{time.month_names[month.month - 1]} {month.year}" }
+
+pub fn long_date(day: Day) -> Text {
+  date = days.date_of(day)
+  "{days.weekday(day).title} {date.day} {month_name(date.year_month())}"
+}
 
 fn spelling(row: Row, zone: Zone) -> Text {
   row.reading(zone).filter_map(letter => letter.map(capital)).join("")
