@@ -11,6 +11,7 @@ import ./saved
 import ./sound/speaker { BrowserSpeaker, Speaker }
 import ./today
 import ./views/board { Board }
+import ./views/calendar { Calendar }
 import ./views/dead_end { ClosedDay, DeadEnd }
 import ./views/wording
 
@@ -67,10 +68,16 @@ view DayAt(written: Str) {
 }
 
 view DailyRack(day: Day) {
+  var shows_calendar = false
   live puzzle = daily.puzzle_for(day)
 
   <Board puzzle={@puzzle} heading="Day {day} · {wording.long_date(day)}">
-    view onward() {}
+    view onward() {
+      <button class="primary" on.click={@shows_calendar = true}>
+        "Calendar"<Icon name={icons.arrow_right}/>
+      </button>
+      if @shows_calendar { <Calendar current={@puzzle} on.close={@shows_calendar = false}/> }
+    }
   </Board>
 }
 

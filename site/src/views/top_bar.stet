@@ -2,13 +2,14 @@
 import icons { Icon }
 import ../chime
 import ../rules/puzzle { Puzzle }
+import ./calendar { Calendar }
 import ./gift_form { GiftForm }
 import ./guide { Guide }
 import ./halls { Halls }
 import ./panel { Panel }
 import ./random_form { RandomForm }
 
-type Opened = racks | foundry | guide
+type Opened = calendar | racks | foundry | guide
 
 pub view TopBar(puzzle: Puzzle) {
   var opened: Opened? = none
@@ -16,6 +17,10 @@ pub view TopBar(puzzle: Puzzle) {
   <header>
     <h1>"Two Words From Every Chime"</h1>
     <nav>
+      <button class="ghost" aria-label="Daily" on.click={@opened = :calendar}>
+        <Icon name={icons.calendar_days}/>
+        <span class="wide-only">"Daily"</span>
+      </button>
       <button class="ghost" aria-label="Racks" on.click={@opened = :racks}>
         <Icon name={icons.layout_grid}/>
         <span class="wide-only">"Racks"</span>
@@ -32,6 +37,7 @@ pub view TopBar(puzzle: Puzzle) {
     </nav>
   </header>
   match @opened {
+    some(:calendar) => <Calendar current={puzzle} on.close={@opened = none}/>
     some(:racks) => <Panel title="The racks" on.close={@opened = none}>
       <Halls current={puzzle} on.choose={@opened = none}/>
     </Panel>
