@@ -13,6 +13,7 @@ import ./today
 import ./views/board { Board }
 import ./views/calendar { Calendar }
 import ./views/dead_end { ClosedDay, DeadEnd }
+import ./views/share { Share }
 import ./views/wording
 
 with Speaker = BrowserSpeaker {}
@@ -73,10 +74,13 @@ view DailyRack(day: Day) {
 
   <Board puzzle={@puzzle} heading="Day {day} · {wording.long_date(day)}">
     view onward() {
+      <Share day={day}/>
       <button class="primary" on.click={@shows_calendar = true}>
         "Calendar"<Icon name={icons.arrow_right}/>
       </button>
-      if @shows_calendar { <Calendar current={@puzzle} on.close={@shows_calendar = false}/> }
+      if @shows_calendar {
+        <Calendar current={@puzzle} on.close={@shows_calendar = false}/>
+      }
     }
   </Board>
 }

@@ -6,9 +6,7 @@ import ./bell_art
 import ./wording
 
 pub view DeadEnd() {
-  <NoBells
-    reason="This link doesn't lead to a rack. Part of it may have been lost when it was copied."
-  >
+  <NoBells reason="This link doesn't lead to a rack. Part of it may have been lost when it was copied.">
     <BackToRacks/>
   </NoBells>
 }
