@@ -33,11 +33,15 @@ view Page(rack: Int = 0, bells: Text? = none, decoy: Bool = false, clue: Text = 
 
 view NotFound() at else { <DeadEnd/> }
 
-// Moves to the address of the first unsolved rack, so that Back and a reload return to that rack.
+// Moves to the address of the first unsolved rack, or else of today's, so that Back and a reload
+// return to that rack.
 view Resume() {
   task move_on {
-    level = saved.progress.level_after(0) else levels.all[0]
-    router.replace("/?rack={level.number}")
+    match (saved.progress.level_after(0), today.day) {
+      (some(level), _) => router.replace("/?rack={level.number}")
+      (none, some(day)) => router.replace(links.address_of_day(day))
+      (none, none) => router.replace("/?rack=1")
+    }
   }
 }
 

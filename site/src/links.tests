@@ -65,7 +65,7 @@ test "the numbered racks can be played from first to last, and then lead to the 
 
   expect tab.is_visible("From the foundry")
   tab.visit("/")
-  expect tab.address() == "/?rack=1"
+  expect tab.address() == "/?day=2027-03-01"
 }
 
 test "hints on a friend's rack of BREAD and HONEY don't use up rack 10" {

@@ -1,7 +1,10 @@
+import json
 import test_tabs { BrowserTab, css, open_blank_tab, open_tab, wait }
 import ./helpers { QuietSpeaker, advice, clock_at, readings, solve_by_hints, status, type_word }
 import ./links
+import ./rules/levels
 import ./rules/pair { Pair }
+import ./rules/progress { Progress }
 import ./sound/speaker { Speaker }
 
 with test_tabs, Speaker = QuietSpeaker {}
@@ -63,6 +66,28 @@ test "before day 1, there's no rack of today's to offer"
   tab = open_tab("/?day=2027-01-04")
   tab.click("Go to the racks")
   expect tab.address() == "/?rack=1"
+}
+
+fn open_after_solving(count: Int) -> BrowserTab {
+  var solved = Progress()
+  for level in levels.all[..count] { solved.note_pair(level.puzzle, level.puzzle.rack.answer) }
+  tab = open_blank_tab()
+  tab.store(:local, "progress", json.encode(solved))
+  tab.visit("/")
+  tab
+}
+
+test "the bare address opens today's rack once all 24 are solved, and midnight leaves it open"
+    with Clock = clock_at("2027-03-01T23:59:00Z") {
+  expect open_after_solving(23).address() == "/?rack=24"
+  tab = open_after_solving(24)
+  type_word(tab, "gi")
+  wait(2m)
+  expect tab.address() == "/?day=2027-03-01" and readings(tab) == "GI·· WR··"
+}
+
+test "before day 1, it opens the first rack instead" with Clock = clock_at("2026-12-25T12:00:00Z") {
+  expect open_after_solving(24).address() == "/?rack=1"
 }
 
 test "tomorrow's rack opens at midnight, without a reload"
