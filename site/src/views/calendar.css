@@ -9,7 +9,15 @@ dd { margin: 0; font: 600 1.6rem / 1.2 var(--font-heading); color: var(--gold) }
 h3 { margin: 0; font: 600 1.05rem var(--font-heading) }
 [aria-disabled="true"] { opacity: 0.3 }
 
-.days { display: grid; grid-template-columns: repeat(7, minmax(0, 1fr)); gap: 4px; text-align: center; outline: none }
+/* Every month has room for six weeks, so the buttons above stay still as it's turned. */
+.days {
+  display: grid;
+  grid-template: auto repeat(6, minmax(56px, auto)) / repeat(7, minmax(0, 1fr));
+  gap: 4px;
+  text-align: center;
+  outline: none;
+}
+
 small { font-size: 0.72rem; color: var(--faded) }
 
 .day {
@@ -17,7 +25,6 @@ small { font-size: 0.72rem; color: var(--faded) }
   display: grid;
   align-content: start;
   justify-items: center;
-  min-height: 56px;
   padding-top: 3px;
   border: 1px solid #e0b86a33;
   border-radius: 8px;

@@ -1,5 +1,7 @@
-import test_tabs { BrowserTab, css, open_tab, wait }
+import json
+import test_tabs { BrowserTab, css, open_blank_tab, open_tab, wait }
 import ../helpers { QuietSpeaker, clock_at, solve_by_hints, type_word }
+import ../rules/diary { Diary }
 import ../sound/speaker { Speaker }
 
 with test_tabs, Speaker = QuietSpeaker {}
@@ -72,4 +74,46 @@ test "the hint that solves a rack is counted" {
   type_word(tab, "gif")
   tab.click("Hint")
   expect shared(tab) == "Two Words From Every Chime 57: 1/1 pairs, 1 hint, streak 1"
+}
+
+// Each match is wholly on the screen, and none covers another.
+fn expect_to_fit(tab: BrowserTab, selector: Str) {
+  boxes = tab.bounding_boxes(css(selector))
+  for index, box in boxes {
+    expect 0.0 <= box.x and box.x + box.width <= 360.0
+    expect 0.0 <= box.y and box.y + box.height <= 740.0
+    expect not boxes[..index].any(other => other.overlaps(box))
+  }
+
+  expect not tab.overflows_horizontally(css("html, main, dialog, .day"))
+}
+
+test "the top bar, a solved rack and a calendar of six weeks all fit on a phone"
+    with Clock = clock_at("2027-12-31T09:00:00Z") {
+  set_time_limit(120s)
+  var diary = Diary()
+  for day in 119..=154 {
+    for pair in daily.puzzle_for(day).rack.pairs() { diary.note_pair(day, pair, day) }
+  }
+
+  tab = open_blank_tab()
+  tab.add_touch_screen()
+  tab.resize(360, 740)
+  tab.store(:local, "diary", json.encode(diary))
+
+  // These are the Sundays with the most pairs, of four letters and of five, and then a Friday.
+  for day in [126, 154, 124] {
+    tab.visit("{links.address_of_day(day)}")
+    expect_to_fit(tab, "h1, nav button, hgroup, .frame, .plinth, .bell, footer :is(p, button, li)")
+    type_word(tab, daily.puzzle_for(day).rack.answer.middle)
+    wait(1s)
+    expect tab.is_visible("Replay") and tab.is_visible("Share")
+    expect_to_fit(tab, "h1, nav button, hgroup, .beam, .plinth, .mat, footer :is(p, button, li)")
+  }
+
+  tab.click("Calendar")
+  wait(1s)
+  expect tab.texts(css("dialog h3")) == ["May 2027"]
+  expect_to_fit(tab, "dialog")
+  expect_to_fit(tab, "dialog :is(h2, h3, dl, a, button, small, li, .closed)")
 }

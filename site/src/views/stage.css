@@ -179,6 +179,13 @@
   }
 }
 
+/* Where there's no height for that, the mat keeps to one line, and its bells are nearly full size. */
+@container (max-width: 560px) {
+  .compact { --widest: calc(100cqw / max(var(--hooks) + 0.7, 6.2)) }
+  .compact .mat { height: calc(var(--slot) * 1.7) }
+  .compact .bell:not(.hung) { top: calc(100% - var(--slot) * 0.3 - var(--width) * 1.42); scale: 0.96 }
+}
+
 @media (hover: hover) {
   .bell:hover { filter: drop-shadow(0 5px 5px #0009) brightness(1.15) }
 }

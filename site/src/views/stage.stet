@@ -9,13 +9,14 @@ import ./readings { Reading }
 import ./staff { Staff }
 import ./wording
 
-pub view Stage(play: game, bells: chime) {
+pub view Stage(play: game, bells: chime, is_compact: Bool) {
   live hand = carry(play)
 
   <div
     class="stage"
     class.solved={play.solution is not none}
-    class.crowded={play.row.rack.bells.size > 4}
+    class.crowded={play.row.rack.bells.size > if is_compact { 6 } else { 4 }}
+    class.compact={is_compact and 4 < play.row.rack.bells.size <= 6}
     style.--hooks={play.row.hooks.size}
     style.--bells={play.row.rack.bells.size}
   >
