@@ -72,8 +72,15 @@ test "the decoy isn't pointed out until the rack is solved without it" {
   expect tab.texts(css(".bell:not(.hung) .tag")) == ["decoy"]
 }
 
+test "How to play explains the daily rack, and that the clock is trusted" {
+  tab = open_tab("/")
+  tab.click("How to play")
+  expect tab.is_visible("The daily rack")
+  expect tab.has_text(css("dialog"), "The page trusts the device's clock.")
+}
+
 test "nothing that's pressed at random breaks the page" {
   set_time_limit(120s)
-  tab = open_tab(each("/", "/?rack=13"))
+  tab = open_tab(each("/", "/?rack=13", "/?day=2027-02-28"))
   tab.run_random_steps(60)
 }

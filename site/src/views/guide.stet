@@ -31,6 +31,30 @@ pub view Guide() {
     </li>
     <li>"Later racks have one bell too many. It never fits any pair."</li>
   </ul>
+  <h3>"The daily rack"</h3>
+  <ul>
+    <li>
+      "There's a new rack every day, since Monday 4 January 2027. Daily opens the calendar, where "
+      "you can play any day up to today. Each keeps its own finds, hints and star, even when the "
+      "racks come round again after 364 days. Once all 24 numbered racks are solved, the page "
+      "opens at today's."
+    </li>
+    <li>
+      "Monday and Tuesday have four letters, Wednesday and Thursday five, and Friday and Saturday "
+      "six. Tuesday, Thursday and Saturday have a decoy. Sunday is a hunt, with a decoy and at "
+      "least three pairs."
+    </li>
+    <li>
+      "A day is on time if you find its first pair on that date, with hints or without, and "
+      "otherwise it's late. Your streak is the run of on-time days that ends today, or yesterday "
+      "if today isn't solved yet. Your best is the longest run in the calendar."
+    </li>
+    <li>
+      "Share copies a solved day's address, with your pairs, your hints before the first pair, and "
+      "your streak up to that day. It gives away no words."
+    </li>
+    <li>"Today is the date in your device's own time zone. The page trusts the device's clock."</li>
+  </ul>
   <div class="wide-only">
     <h3>"At a keyboard"</h3>
     <p>
