@@ -37,3 +37,11 @@ fn cast(day: Day, wants_decoy: Bool) -> Puzzle {
   line = line_for(day)
   Puzzle(line.answer, line.clue, wants_decoy) catch _ { panic("day {day}'s words can't be cast") }
 }
+
+// The racks come round again, with the same bells in the same order.
+pub proof fn comes_round(day: Day, later: Day) {
+  require later == day + 364
+  claim if puzzle_for(day) returns first and puzzle_for(later) returns again {
+    again.rack == first.rack and again.clue == first.clue
+  }
+}

@@ -5,6 +5,8 @@ import ./days { Day }
 import ./pair { Pair }
 import ./progress { Standing }
 
+part proofs/diary
+
 // `hint_count` and `is_on_time` are settled by the first pair.
 pub data Entry { found: List<Pair> = [], hint_count: Int = 0, is_on_time: Bool = false }
 pub Entry is Json
