@@ -7,7 +7,7 @@ both together. The page synthesizes all of its sound.
 
     stet run --watch    # serves it at http://127.0.0.1:8080
     stet test           # runs the tests, some of them in Chromium
-    stet test --scripts # also listens to the built page, which takes Python 3.10 or later
+    stet test --scripts # also tries the built page, which takes Python 3.10 or later
     stet prove          # proves the claims
     stet release        # writes the site to site/dist, to be served at the top of a site
 
@@ -97,6 +97,17 @@ These hold for every rack and every way of hanging it.
   the current rack's. Nor does it have those of a solved rack from a link, with a decoy or without,
   as long as there's another to draw.
 - The score for a solved rack goes along the hooks three times: middle, edge, and both.
+- **A day counts toward a streak exactly when its first pair was noted on that date.** No later hint
+  or find, on that day or another, changes that or its star, whatever the clock says by then.
+  Reading the date from the device, and keeping other racks out of the diary, are only tested.
+- A day's hints are counted until its first pair, and it has a star exactly when there were none.
+  Noting a pair or a hint loses no find, lists none twice, and changes no other day.
+- The streak is the whole run of on-time days that ends today, or yesterday if today is unsolved. The
+  best is the longest run that there is.
+- A day's address is accepted exactly when it's a date from day 1 to today.
+- **A day's bells and clue are worked out from its number alone,** and are the same 364 days later.
+- **A result's first line gives away no word that was found.** Two players who have the same number
+  of pairs, of hints and of days in their run get the same line.
 
 The proofs stop at rules/ and the score. They take the word list as it is, and say nothing about
 whether its words are real. They don't say that a decoy is ever found: the search is cautious, and if
@@ -107,6 +118,7 @@ these rules at the right time, or shows and plays what they answer.
 
 - The build stops if a word list is out of order, repeats a word, or has one that isn't lower-case
   letters of its length. The proofs rest on that.
+- The build stops unless there are 364 daily racks, each with two words and a clue.
 - Hanging or turning a bell checks on every call that the bell and the hook exist, and typing that
   its hook is empty.
 
@@ -126,6 +138,12 @@ these rules at the right time, or shows and plays what they answer.
   away while a hook is empty.
 - Links, that there are random racks of each size to draw, that the foundry passes over none but
   those that were solved, and the reason that it gives for refusing two words.
+- The daily racks, all 364 of them: that their words are listed, that each has its weekday's size,
+  decoy and pairs, that no clue is repeated or contains its words, and that none rings the words of
+  another, of a numbered rack or of the foundry's. Nothing judges their wit.
+- The wording of a shared result, that it has neither clued word in it, and the address below it.
+- Time zones and midnight. test/device.py changes the zone and turns the date back under the built
+  page, and refuses to copy.
 - All that the page shows and does, including the count of hidden pairs, tapping, dragging, the keys
   and the layout. Random games on two racks are compared with a plain model after every move, and so
   is typing on racks whose bells share letters.
@@ -134,7 +152,7 @@ these rules at the right time, or shows and plays what they answer.
 
 - The list has about 14,700 words, with plurals and other forms, and was written for this page. To
   add one, put it in its alphabetical place in site/src/rules/lists/. Decoys are checked against the
-  list as it is then.
+  list as it is then, so a new word could change a daily rack's bells. A test fails if it does.
 - Finds are saved under a rack's words. A link that has a numbered rack's words is saved apart from
   it, and whatever the two once shared belongs to the numbered rack.
 - A pair is the same find whichever of its words is in the middle. So the foundry also passes over
@@ -148,19 +166,29 @@ these rules at the right time, or shows and plays what they answer.
   on.
 - A chosen hook is forgotten once any bell is hung, even by a hint.
 - A held key makes its move once, except for Left, Right and Backspace, which repeat.
-- A link disguises its words, but doesn't keep them secret.
+- A link disguises its words, but doesn't keep them secret. Nor are the daily racks secret from
+  someone who reads the page's code.
+- If the date goes back, the days after it close, even one that's open. They still count toward the
+  best streak, and are as they were when their dates come. If that makes today a day that was solved
+  late, the streak is 0.
+- Before day 1 there's no rack for today, so the page offers the numbered ones.
+- The calendar opens at today's month, or at the open rack's if that's from before yesterday.
 
 ## The code
 
 | In site/src | |
 |-|-|
-| rules/ | Words, bells, racks, decoys, hints, typing and progress, with no page in them. Start at row.stet and rack.stet |
+| rules/ | Words, bells, racks, decoys, hints, typing, progress and the diary of daily play, with no page in them. Start at row.stet and rack.stet |
+| rules/lists/ | The word lists, and the daily racks with their clues |
 | rules/proofs/ | Lemmas, and the proofs that every pair can be rung, and that hints and typing solve a rack |
 | sound/ | The tuning, the score, the synthesis, and the speaker that plays it |
 | game.stet, chime.stet, keyboard.stet | The state of the rack that's being played |
+| saved.stet, today.stet | What's kept in the browser, and today's date |
 | views/, app.stet | What's drawn, and at which address |
 
 The page uses Stet's look, icons, dialog and shortcuts, and the drag handling of extra/sortable. It
 leaves out that package's `Sortable` list, because hooks are fixed places that may be empty, and a
 bell changes places with another where a list would shift its rows along. It also leaves out toasts,
-since each message belongs beside the thing that it's about.
+since each message belongs beside the thing that it's about. The calendar isn't an extra/data_table,
+because its days are links with nothing to sort or filter. Tab goes through them, since
+widgets/list_keys moves along only one axis.
