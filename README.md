@@ -40,7 +40,7 @@ The pairs that you've found, your hints and the sound setting are kept in the br
   go on. Each date keeps its own finds and hints, apart from other dates, numbered racks and links.
 - Monday and Tuesday have four letters, Wednesday and Thursday five, and Friday and Saturday six.
   Tuesday, Thursday and Saturday have a decoy. Sunday is a hunt: four or five letters, a decoy, and
-  at least three pairs.
+  at least three pairs. Typing, hints, stars, hidden pairs and the finale work as on a numbered rack.
 - A day's address is like `/?day=2027-03-01`. A date after today, one before day 1, or text that's no
   date shows no bells or clue.
 - Today is the date in the device's own time zone. At midnight the open rack stays as it is, and the
