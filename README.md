@@ -31,6 +31,23 @@ only been tried in Chromium.
 
 The pairs that you've found, your hints and the sound setting are kept in the browser.
 
+### Your own decoy
+
+- Ticking **Slip in a decoy** on a rack for a friend shows **Decoy letters (optional)**. Type two
+  letters from A to Z, or one letter twice, and the decoy is the bell that bears them. Capitals,
+  spaces and the order make no difference. Anything else gets a complaint and no link, once the words
+  are right. Leave it blank, and the page chooses.
+- **Your decoy has to pass the check too.** If it would make another pair, the form names that pair
+  and gives no link: with B and T, the bells of CAT and DOG would also ring two more words. Nor can it
+  have the same two letters as a real bell, since it could then hang in that bell's place. Any other
+  decoy is accepted, and the page never puts one of its own in place of yours.
+- Unticking the box leaves the decoy out, and keeps your letters for when it's ticked again.
+- The link carries your decoy in disguise, and opens the same bells in the same order for everyone.
+  If that part doesn't give two letters, or gives a decoy that the form would refuse, the link
+  doesn't lead to a rack.
+- Links with the same middle word, the same edge word and a decoy share their finds and hints,
+  whoever chose the decoy. **Cast another** picks its own.
+
 ### The daily rack
 
 - **Daily** opens a calendar with your streak, your best streak and today's rack. Any day up to today
