@@ -14,6 +14,8 @@ pub fn Bell.letter(self, zone: Zone) -> u8 {
   }
 }
 
+pub fn Bell.letters(self) -> Text { "{Char(@middle)}{Char(@edge)}" }
+
 // The same bell, with each letter on the other's note.
 pub fn Bell.turned(self) -> Bell { Bell { middle: @edge, edge: @middle } }
 

@@ -72,3 +72,13 @@ pub fn some_pair(length: words.Length, first: u16, gap: u16) -> Pair {
   second = Int(first) + 1 + gap % (listed.size - 1)
   Pair { middle: listed[first % listed.size], edge: listed[second % listed.size] }
 }
+
+// Each bell that can be cast, including those with one letter twice.
+pub fn every_bell() -> List<Bell> {
+  var bells = List<Bell>()
+  for middle in u8('a')..=u8('z') {
+    for edge in middle..=u8('z') { bells.push(Bell { middle, edge }) }
+  }
+
+  bells
+}

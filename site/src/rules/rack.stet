@@ -6,7 +6,14 @@ import ./pair { Pair }
 import ./search
 import ./words { Length }
 
-pub type Refusal = not_letters | wrong_length | different_lengths | same_word | unlisted(word: Text)
+pub type Refusal =
+  | not_letters
+  | wrong_length
+  | different_lengths
+  | same_word
+  | unlisted(word: Text)
+  | decoy_is_twin
+  | decoy_rings(pair: Pair)
 
 pub type Rack {
   // The pair that the bells were cast from. They may well ring others too.
@@ -43,7 +50,7 @@ pub spec fn is_answer(pair: Pair) -> Bool {
 pub spec fn has_no_place(decoy: Bell, bells: [Bell], listed: [Text]) -> Bool {
   every middle in listed {
     every edge in listed {
-      if search.is_candidate(bells, middle, edge) {
+      if can_ring(bells, Pair { middle, edge }) {
         every i in 0..middle.size { not decoy.bears(middle[i], edge[i]) }
       }
     }
@@ -117,7 +124,31 @@ pub fn cast(answer: Pair, edit rng: Rng) -> Rack {
   Rack { answer, hook_count, bells }
 }
 
-// Puts one more bell among the others, unless that might make another pair of words.
+// Puts a bell that someone chose among the others. It's refused only if a solved row could hold it.
+pub fn Rack.add_own_decoy(edit self, decoy: Bell, at: Int) {
+  require @decoy is none, 0 <= at <= @bells.size
+  spec wanted = (old @bells)[..at] + [decoy] + (old @bells)[at..]
+  claim succeeds == has_no_place(decoy, wanted, words.of_length(old @hook_count))
+  claim if succeeds { @decoy == at and @bells == wanted } else { identical(self, old self) }
+  claim @answer == old @answer and @hook_count == old @hook_count
+
+  var bells = @bells
+  bells.insert(at, decoy)
+  proof fitting.rings_with_one_more(@bells, at, decoy, @answer)
+  if @answer.has_place_for(decoy) { fail Refusal.decoy_is_twin }
+  for pair in search.candidates(bells, words.of_length(@hook_count)) {
+    if pair.has_place_for(decoy) and fitting.find_way(bells, pair) is not none {
+      fail Refusal.decoy_rings(pair)
+    }
+  }
+
+  @bells = bells
+  @decoy = at
+}
+
+// Puts one more bell among the others, unless that might make another pair of words. This turns
+// down some that `add_own_decoy` takes, and must go on doing so, or links and days would change
+// decoys.
 pub fn Rack.offer_decoy(edit self, decoy: Bell, at: Int) -> Bool {
   require @decoy is none, 0 <= at <= @bells.size
   spec before = old @bells

@@ -84,3 +84,46 @@ test "a decoy may be anywhere among the bells, so its place doesn't give it away
   places = List.filled_by(30, seed => rack_with_decoy("cat", "dog", seed).decoy)
   for place in 0..4 { expect places.has(some(place)) }
 }
+
+test "someone's own decoy is refused if it makes a pair or is a twin, and leaves the rack alone" {
+  var rack = rack_of("cat", "dog")
+  expect rack.add_own_decoy(bell.cast('b', 't'), 0) fails :decoy_rings(Pair {
+    middle: "bag",
+    edge: "tot",
+  })
+
+  expect rack.add_own_decoy(bell.cast('o', 'a'), 0) fails :decoy_is_twin
+  expect rack == rack_of("cat", "dog")
+}
+
+test "it's taken if its only pairs need one bell twice, though the page wouldn't choose it" {
+  var rack = rack_of("bread", "honey")
+  expect not rack.offer_decoy(bell.cast('r', 's'), 2)
+  rack.add_own_decoy(bell.cast('r', 's'), 2)
+  expect rack.decoy == 2 and faces(rack)[2] == "rs" and listing(rack) == ["bread honey"]
+}
+
+fn refusal_of(take rack: Rack, decoy: Bell) -> Refusal? {
+  rack.add_own_decoy(decoy, 1) catch refusal { return refusal }
+  none
+}
+
+test "of all 351 bells, it takes just those that are no twin and add no pair when tried every way" {
+  set_time_limit(120s)
+  (middle, edge) = each(("cat", "dog"), ("see", "bee"), ("dig", "tan"), ("warm", "cold"))
+  plain = rack_of(middle, edge)
+  pairs = pairs_by_trial(plain.bells, plain.hook_count)
+  for decoy in helpers.every_bell() {
+    refusal = refusal_of(plain, decoy)
+    with_decoy = pairs_by_trial(plain.bells + [decoy], plain.hook_count)
+    if plain.bells.has(decoy) {
+      expect refusal is some(:decoy_is_twin)
+    } else if with_decoy == pairs {
+      expect refusal is none
+    } else {
+      some(:decoy_rings(named)) = refusal else panic("no pair is named for {decoy.letters()}")
+      written = "{min(named.middle, named.edge)} {max(named.middle, named.edge)}"
+      expect with_decoy.has(written) and not pairs.has(written)
+    }
+  }
+}

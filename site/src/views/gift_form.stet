@@ -6,6 +6,7 @@ import ../rules/pair { Pair }
 import ../rules/puzzle { Puzzle }
 import ../rules/rack { Rack, Refusal }
 import ../rules/words
+import ./wording
 
 type Outcome = cast(Rack) | refused(Refusal)
 
@@ -111,5 +112,8 @@ fn explain(refusal: Refusal) -> Text {
     :different_lengths => "The two words have to be the same length."
     :same_word => "The two words have to be different."
     :unlisted(word) => "{word.upper_ascii()} isn't in the word list."
+    :decoy_is_twin => "One of the real bells has those two letters. Try another decoy."
+    :decoy_rings(pair) =>
+      "With that decoy, the bells would also ring {wording.pair_name(pair)}. Try another."
   }
 }
