@@ -26,6 +26,17 @@ pub fn readings(tab: BrowserTab) -> Text {
   "{tab.texts(css(".middle .tile")).join("")} {tab.texts(css(".edge .tile")).join("")}"
 }
 
+// The letters of each bell on the mat, from left to right, such as "AO" with A in the middle.
+pub fn loose_bells(tab: BrowserTab) -> List<Text> {
+  var faces = List<Text>()
+  for id in 0..tab.count(css(".bell")) {
+    label = tab.attribute(css("#bell-{id}"), "aria-label") else panic("a bell has no label")
+    if label.strip_prefix("Hang ") is some(name) { faces.push(name.replace(" and ", "")) }
+  }
+
+  faces
+}
+
 pub fn status(tab: BrowserTab) -> Text { tab.texts(css(".status-line")).join(" ") }
 
 pub fn advice(tab: BrowserTab) -> Text { tab.texts(css(".advice")).join(" ") }

@@ -1,6 +1,6 @@
 import json
 import test_tabs { BrowserTab, css, open_tab, role }
-import ./helpers { QuietSpeaker, readings, solve_by_hints, spell, status }
+import ./helpers { QuietSpeaker, loose_bells, readings, solve_by_hints, spell, status, type_word }
 import ./rules/levels
 import ./rules/progress { Progress }
 import ./sound/speaker { Speaker }
@@ -113,4 +113,68 @@ test "the foundry deals the last rack that's unsolved, and then any but that one
   tab.click("Cast another")
   expect not tab.address().contains(disguise.hide(left.answer))
   expect tab.is_visible("From the foundry") and tab.count(css(".hook")) == 3
+}
+
+// BREAD and HONEY, with the page's decoy and with two that were chosen.
+const old_link = "/?bells=mjdgqbpvtu&decoy=true&clue=Tea"
+const link_with_jm = "/?bells=mjdgqbpvtu-ue&decoy=true&clue="
+const link_with_ss = "/?bells=mjdgqbpvtu-dk&decoy=true&clue="
+
+// Links that people have shared depend on this.
+test "a link opens the bells that it always has, in their order" {
+  tab = open_tab(old_link)
+  expect loose_bells(tab) == ["OR", "BH", "EN", "DY", "BN", "AE"]
+  tab.visit(link_with_jm)
+  expect loose_bells(tab) == ["OR", "BH", "EN", "DY", "JM", "AE"]
+  tab.visit(link_with_ss)
+  expect loose_bells(tab) == ["OR", "SS", "BH", "EN", "DY", "AE"]
+}
+
+test "a link leads nowhere if its decoy isn't two letters" {
+  part = each("", "u", "uee", "u4", "UE", "%C3%A9", "u-e", "ue-")
+  tab = open_tab("/?bells=mjdgqbpvtu-{part}&decoy=true")
+  expect tab.has_text(css("main"), "This link doesn't lead to a rack.")
+}
+
+test "nor if it's been edited to have a decoy that would make a pair, or a twin" {
+  decoy = each(bell.cast('b', 'm'), bell.cast('b', 'h'))
+  tab = open_tab(
+    "{address_of(Pair { middle: "bread", edge: "honey" }, "", true, own_decoy: decoy)}"
+  )
+  expect tab.has_text(css("main"), "This link doesn't lead to a rack.")
+}
+
+test "a link that's cut short after its own decoy still has that decoy" {
+  tab = open_tab("/?bells=mjdgqbpvtu-ue{each("", "&decoy=", "&decoy=tr")}")
+  expect loose_bells(tab).has("JM")
+}
+
+test "links with the same words and a decoy share their finds, whoever chose it" {
+  tab = open_tab(link_with_jm)
+  type_word(tab, "bread")
+  for link in [link_with_ss, old_link] {
+    tab.visit(link)
+    expect tab.texts(css(".finds li")) == ["BREAD / HONEY"]
+  }
+
+  tab.visit("/?bells=mjdgqbpvtu&decoy=false")
+  expect tab.texts(css(".finds li")) == []
+  tab.click("Racks")
+  expect tab.is_visible("Rack 10, unsolved")
+}
+
+test "they share their hints too" {
+  tab = open_tab(link_with_jm)
+  tab.click("Hint")
+  tab.visit(link_with_ss)
+  type_word(tab, "bread")
+  kept = json.decode<Progress>(tab.stored(:local, "progress") else "")
+  expect kept.standing(Puzzle(Pair { middle: "bread", edge: "honey" }, "", true)) == :solved
+}
+
+test "the rack that's cast after one with a chosen decoy has the page's own" {
+  tab = open_tab(link_with_jm)
+  type_word(tab, "bread")
+  tab.click("Cast another")
+  expect not tab.address().contains("-") and tab.count(css(".bell")) == 6
 }
