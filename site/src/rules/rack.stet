@@ -12,6 +12,7 @@ pub type Refusal =
   | different_lengths
   | same_word
   | unlisted(word: Text)
+  | decoy_not_two_letters
   | decoy_is_twin
   | decoy_rings(pair: Pair)
 

@@ -1,7 +1,9 @@
 // Casts a rack from the player's own two words, and gives them a link to send to a friend.
 import browser
 import icons { Icon }
+import unicode
 import ../links
+import ../rules/bell
 import ../rules/pair { Pair }
 import ../rules/puzzle { Puzzle }
 import ../rules/rack { Rack, Refusal }
@@ -15,6 +17,7 @@ data Draft {
   edge: Text = "",
   clue: Text = "",
   wants_decoy: Bool = false,
+  decoy_letters: Text = "",
   has_asked: Bool = false,
 }
 
@@ -27,26 +30,36 @@ pub view GiftForm(on.leave) {
     edge: @draft.edge.trim().lower_ascii(),
   }
 
+  live decoy_letters = if @draft.wants_decoy { tidied(@draft.decoy_letters) } else { "" }
+
   // Once it has been asked for, the link follows the fields, so it's never out of date.
-  live outcome = try_casting(@answer, @draft.wants_decoy)
+  live outcome = try_casting(@answer, @draft.wants_decoy, @decoy_letters)
 
   <form on.submit={@draft.has_asked = true}>
     <div class="words">
-      <WordField label="Middle word" word={edit @draft.middle}/>
-      <WordField label="Edge word" word={edit @draft.edge}/>
+      <LettersField label="Middle word" letters={edit @draft.middle}/>
+      <LettersField label="Edge word" letters={edit @draft.edge}/>
     </div>
     <label>
       "Clue (optional)" <input maxlength={links.longest_clue} value={edit @draft.clue}/>
     </label>
-    <div class="row">
+    <div class="row" class.with-letters={@draft.wants_decoy}>
       <label><input type="checkbox" checked={edit @draft.wants_decoy}/>"Slip in a decoy"</label>
+      if @draft.wants_decoy {
+        <LettersField label="Decoy letters (optional)" letters={edit @draft.decoy_letters}/>
+      }
       <button class="end">"Make the link"</button>
     </div>
     if @draft.has_asked {
       match @outcome {
         :refused(refusal) => <p class="alert warning" role="alert">{explain(refusal)}</p>
         :cast(made) => {
-          address = links.address_of(@answer, @draft.clue.trim(), @draft.wants_decoy)
+          address = links.address_of(
+            @answer,
+            @draft.clue.trim(),
+            @draft.wants_decoy,
+            own_decoy: bell.parse(@decoy_letters),
+          )
           <Gift
             key="{address}"
             address={address}
@@ -59,9 +72,15 @@ pub view GiftForm(on.leave) {
   </form>
 }
 
-view WordField(label: Str, edit word: Text) {
+view LettersField(label: Str, edit letters: Text) {
   <label>
-    {label} <input autocomplete="off" autocapitalize="none" spellcheck="false" value={edit @word}/>
+    {label} <input
+      class="letters"
+      autocomplete="off"
+      autocapitalize="none"
+      spellcheck="false"
+      value={edit @letters}
+    />
   </label>
 }
 
@@ -91,9 +110,27 @@ view Gift(address: Href, summary: Str, on.leave) {
   </div>
 }
 
-fn try_casting(answer: Pair, wants_decoy: Bool) -> Outcome {
-  puzzle = Puzzle(answer, "", wants_decoy) catch refusal { return :refused(refusal) }
+// In lower case, and without spaces of any kind.
+fn tidied(typed: Str) -> Text {
+  var kept = ""
+  for char in typed.chars {
+    if not unicode.trim("{char}").is_empty() { kept.push_char(char) }
+  }
+
+  kept.lower_ascii()
+}
+
+fn try_casting(answer: Pair, wants_decoy: Bool, decoy_letters: Str) -> Outcome {
+  puzzle = cast(answer, wants_decoy, decoy_letters) catch refusal { return :refused(refusal) }
   :cast(puzzle.rack)
+}
+
+fn cast(answer: Pair, wants_decoy: Bool, decoy_letters: Str) -> Puzzle {
+  if decoy_letters.is_empty() { return Puzzle(answer, "", wants_decoy) }
+
+  // A complaint about the words comes first.
+  plain = Puzzle(answer, "", false)
+  plain.with_own_decoy(bell.parse(decoy_letters) else fail Refusal.decoy_not_two_letters)
 }
 
 fn summary(made: Rack, wanted_decoy: Bool) -> Text {
@@ -112,6 +149,7 @@ fn explain(refusal: Refusal) -> Text {
     :different_lengths => "The two words have to be the same length."
     :same_word => "The two words have to be different."
     :unlisted(word) => "{word.upper_ascii()} isn't in the word list."
+    :decoy_not_two_letters => "A decoy needs two letters, A to Z."
     :decoy_is_twin => "One of the real bells has those two letters. Try another decoy."
     :decoy_rings(pair) =>
       "With that decoy, the bells would also ring {wording.pair_name(pair)}. Try another."

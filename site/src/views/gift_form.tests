@@ -1,8 +1,10 @@
 import test_tabs { BrowserTab, css, open_tab, role }
-import ../helpers { QuietSpeaker, readings, spell, status }
+import ../helpers { QuietSpeaker, loose_bells, readings, solve_by_hints, spell, status, type_word }
 import ../sound/speaker { Speaker }
 
 with test_tabs, Speaker = QuietSpeaker {}
+
+const decoy_field = "Decoy letters (optional)"
 
 fn ask_for(middle: Str, edge: Str) -> BrowserTab {
   tab = open_tab("/")
@@ -127,9 +129,127 @@ test "the whole form comes back as it was, finished or not, however the foundry 
   tab = ask_for("salt", each("lime", "li"))
   tab.type("Clue (optional)", "On the rim")
   tab.click("Slip in a decoy")
+  tab.type(decoy_field, "Q z")
   before = form_on_show(tab)
   leave(tab, WayOut.all[each(0..WayOut.all.size)])
   expect tab.count(role(:dialog)) == 0
   tab.click("Foundry")
   expect form_on_show(tab) == before
+}
+
+fn ask_for_decoy(letters: Str, middle: Str = "BREAD", edge: Str = "HONEY") -> BrowserTab {
+  tab = ask_for(middle, edge)
+  tab.click("Slip in a decoy")
+  tab.type(decoy_field, letters)
+  tab
+}
+
+fn address_in(tab: BrowserTab) -> Text {
+  "/?" + (tab.value("Link").cut('?').1 else panic("the link has no query"))
+}
+
+fn complaints(tab: BrowserTab) -> List<Text> { tab.texts(css("dialog [role=alert]")) }
+
+const address_with_jm = "/?bells=mjdgqbpvtu-ue&decoy=true&clue="
+
+test "a friend gets the decoy that was chosen, which is only tagged once the rack is solved" {
+  tab = ask_for_decoy("JM")
+  expect tab.texts(css(".gift p")) == ["These bells ring 1 pair of words."]
+  friend = open_tab(address_in(tab), browser: "friend")
+  expect friend.count(css(".hook")) == 5 and friend.count(css(".tag")) == 0
+  expect loose_bells(friend).sorted() == ["AE", "BH", "DY", "EN", "JM", "OR"]
+  tab.click("Try it")
+  expect loose_bells(tab) == loose_bells(friend)
+
+  type_word(friend, "bread")
+  expect status(friend) == "BREAD and HONEY ring true." and loose_bells(friend) == ["JM"]
+  expect friend.texts(css("[aria-label='Hang J and M'] .tag")) == ["decoy"]
+}
+
+test "capitals, spaces and the order of the decoy's letters make no difference" {
+  expect address_in(ask_for_decoy(each("JM", "mj", " J m ", "M\u{a0}j\u{3000}"))) == address_with_jm
+}
+
+test "a decoy may have one letter twice, and takes the place of the last one that was tried" {
+  tab = ask_for_decoy("JM")
+  tab.click("Try it")
+  type_word(tab, "j")
+  tab.click("Foundry")
+  tab.type(decoy_field, "SS")
+  expect address_in(tab) != address_with_jm
+  tab.click("Try it")
+  expect loose_bells(tab).sorted() == ["AE", "BH", "DY", "EN", "OR", "SS"]
+}
+
+test "anything but two letters gets no link, and a complaint about the words comes first" {
+  tab = ask_for_decoy(each("J", "JMS", "J4", "ém", "é", "J,M", "\u{212a}M"))
+  expect complaints(tab) == ["A decoy needs two letters, A to Z."] and not tab.is_visible("Link")
+  tab.type("Edge word", "HONE")
+  expect complaints(tab) == ["The two words have to be the same length."]
+}
+
+test "a decoy that a solved row could hold is explained, and gets no link" {
+  (letters, reason) = each(
+    ("MB", "With that decoy, the bells would also ring BREAD / MONEY. Try another."),
+    ("HB", "One of the real bells has those two letters. Try another decoy."),
+  )
+  tab = ask_for_decoy(letters)
+  expect complaints(tab) == [reason] and not tab.is_visible("Link")
+  tab.type(decoy_field, "RS")
+  expect complaints(tab) == [] and tab.is_visible("Link")
+  tab.click("Try it")
+  expect loose_bells(tab).has("RS")
+}
+
+test "the page chooses the decoy if the field is blank" {
+  tab = ask_for_decoy(each("", "  "))
+  expect address_in(tab) == "/?bells=mjdgqbpvtu&decoy=true&clue="
+  tab.click("Try it")
+  expect loose_bells(tab) == ["OR", "BH", "EN", "DY", "BN", "AE"]
+}
+
+test "the decoy's letters are ignored while the box is unticked, and are kept" {
+  tab = ask_for_decoy("J")
+  tab.click("Slip in a decoy")
+  expect not tab.is_visible(decoy_field)
+  expect open_tab(address_in(tab), browser: "friend").count(css(".bell")) == 5
+  for button in ["Close", "Foundry", "Slip in a decoy"] { tab.click(button) }
+  expect tab.value(decoy_field) == "J"
+  tab.type(decoy_field, "JM")
+  expect address_in(tab) == address_with_jm
+  tab.click("Slip in a decoy")
+  expect address_in(tab) == "/?bells=mjdgqbpvtu&decoy=false&clue="
+}
+
+test "a chosen decoy starts with its letters in alphabetical order, and hints leave it on the mat" {
+  tab = ask_for_decoy("TN", middle: "HAMMER", edge: "CHISEL")
+  tab.click("Try it")
+  expect loose_bells(tab).sorted() == ["AH", "CH", "EE", "IM", "LR", "MS", "NT"]
+  solve_by_hints(tab)
+  expect loose_bells(tab) == ["NT"]
+}
+
+test "letters that are typed for the decoy hang no bell on the rack behind" {
+  tab = ask_for_decoy("")
+  tab.focus(decoy_field)
+  type_word(tab, "ct")
+  expect tab.value(decoy_field) == "ct" and readings(tab) == "··· ···"
+}
+
+test "the form fits a phone, with a chosen decoy and its link" {
+  tab = ask_for_decoy("JM")
+  tab.resize(360, 740)
+  for part in ["html", "dialog", "dialog > div"] {
+    expect not tab.overflows_horizontally(css(part))
+  }
+
+  boxes = tab.bounding_boxes(css("dialog :is(label, button, a, .gift > *:not(.row))"))
+  for index, box in boxes {
+    expect 0.0 <= box.x and box.x + box.width <= 360.0
+    for other in boxes[..index] {
+      expect other.x + other.width <= box.x + 1.0
+        or box.x + box.width <= other.x + 1.0
+        or other.y + other.height <= box.y
+    }
+  }
 }
