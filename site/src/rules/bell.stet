@@ -35,7 +35,9 @@ pub fn cast(one: u8, other: u8) -> Bell {
 // The bell that bears these, if they're two lower-case letters.
 pub fn parse(letters: Str) -> Bell? {
   claim (result is not none) == (letters.size == 2 and words.is_all_letters(letters))
-  claim if result is some(made) { made.bears(letters[0], letters[1]) and made.middle <= made.edge }
+  claim if result is some(made) {
+    made.bears(letters[0], letters[1]) and made.middle <= made.edge
+  }
 
   if letters.size != 2 or not words.is_all_letters(letters) { return none }
   cast(letters[0], letters[1])
