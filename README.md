@@ -38,7 +38,7 @@ The pairs that you've found, your hints and the sound setting are kept in the br
   spaces and the order make no difference. Anything else gets a complaint and no link, once the words
   are right. Leave it blank, and the page chooses.
 - **Your decoy has to pass the check too.** If it would make another pair, the form names that pair
-  and gives no link: with B and T, the bells of CAT and DOG would also ring two more words. Nor can it
+  and gives no link: with B and M, BREAD and HONEY would also ring BREAD and MONEY. Nor can it
   have the same two letters as a real bell, since it could then hang in that bell's place. Any other
   decoy is accepted, and the page never puts one of its own in place of yours.
 - Unticking the box leaves the decoy out, and keeps your letters for when it's ticked again.
@@ -94,7 +94,10 @@ These hold for every rack and every way of hanging it.
   reading counts as a word exactly when it's listed.
 - **Every valid pair is accepted,** whether or not the rack was cast from it.
 - **A decoy makes no additional pair.** A rack has the bells of its own two words, at most one decoy
-  and nothing else, and no row that has the decoy in it is ever solved.
+  and nothing else, and no row that has the decoy in it is ever solved. That holds whoever chose it.
+- **A chosen decoy is refused exactly when it has a place in a pair that the bells could then ring.**
+  Otherwise the rack's decoy is that very bell. Getting it from the form, through the link, to the
+  rack is only tested.
 - **Every rack can be solved.** Its own two words are listed, and the player's moves can ring them.
   Any two different listed words of one length can be cast, and no others.
 - **A rack's pairs are exactly those that a row accepts,** and each is counted once.
@@ -127,9 +130,9 @@ These hold for every rack and every way of hanging it.
   of pairs, of hints and of days in their run get the same line.
 
 The proofs stop at rules/ and the score. They take the word list as it is, and say nothing about
-whether its words are real. They don't say that a decoy is ever found: the search is cautious, and if
-it turned down all that were offered, the rack would have none. Nor do they say that the page calls
-these rules at the right time, or shows and plays what they answer.
+whether its words are real. They don't say that the page ever finds a decoy of its own: its search is
+cautious, and if it turned down all that were offered, the rack would have none. Nor do they say that
+the page calls these rules at the right time, or shows and plays what they answer.
 
 ### Checked as it's built or run
 
@@ -137,7 +140,7 @@ these rules at the right time, or shows and plays what they answer.
   letters of its length. The proofs rest on that.
 - The build stops unless there are 364 daily racks, each with two words and a clue.
 - Hanging or turning a bell checks on every call that the bell and the hook exist, and typing that
-  its hook is empty.
+  its hook is empty. Adding a decoy checks that the rack has none yet.
 
 ### Only tested
 
@@ -155,6 +158,9 @@ these rules at the right time, or shows and plays what they answer.
   away while a hook is empty.
 - Links, that there are random racks of each size to draw, that the foundry passes over none but
   those that were solved, and the reason that it gives for refusing two words.
+- That each of the 351 decoys that can be chosen comes back from its disguise, that its place varies,
+  that links share their finds whoever chose it, and the reason that's given for refusing one. Three
+  links are held to their bells and their order.
 - The daily racks, all 364 of them: that their words are listed, that each has its weekday's size,
   decoy and pairs, that no clue is repeated or contains its words, and that none rings the words of
   another, of a numbered rack or of the foundry's. Nothing judges their wit.
@@ -169,7 +175,11 @@ these rules at the right time, or shows and plays what they answer.
 
 - The list has about 14,700 words, with plurals and other forms, and was written for this page. To
   add one, put it in its alphabetical place in site/src/rules/lists/. Decoys are checked against the
-  list as it is then, so a new word could change a daily rack's bells. A test fails if it does.
+  list as it is then, so a new word could change a daily rack's bells. A test fails if it does. It
+  could also change the page's decoy in a link that's been sent, or close a link whose chosen decoy
+  would now make a pair, and no test can know of those.
+- The page's own search for a decoy passes over some bells that you may choose: those whose only
+  pairs would need a bell in two places. It stays that way so that links and days keep their decoys.
 - Finds are saved under a rack's words. A link that has a numbered rack's words is saved apart from
   it, and whatever the two once shared belongs to the numbered rack.
 - A pair is the same find whichever of its words is in the middle. So the foundry also passes over
@@ -183,8 +193,8 @@ these rules at the right time, or shows and plays what they answer.
   on.
 - A chosen hook is forgotten once any bell is hung, even by a hint.
 - A held key makes its move once, except for Left, Right and Backspace, which repeat.
-- A link disguises its words, but doesn't keep them secret. Nor are the daily racks secret from
-  someone who reads the page's code.
+- A link disguises its words and its decoy, but doesn't keep them secret. Nor are the daily racks
+  secret from someone who reads the page's code.
 - If the date goes back, the days after it close, even one that's open. They still count toward the
   best streak, and are as they were when their dates come. If that makes today a day that was solved
   late, the streak is 0.
