@@ -95,44 +95,43 @@ These hold for every rack and every way of hanging it.
 - **Every valid pair is accepted,** whether or not the rack was cast from it.
 - **A decoy makes no additional pair.** A rack has the bells of its own two words, at most one decoy
   and nothing else, and no row that has the decoy in it is ever solved. That holds whoever chose it.
-- **A chosen decoy is refused exactly when it has a place in a pair that the bells could then ring.**
-  Otherwise the rack's decoy is that very bell. Getting it from the form, through the link, to the
-  rack is only tested.
+- **A decoy that you choose is refused only if a solved row could hold it.** Otherwise it's the
+  rack's decoy. Getting it from the form, through the link, to the rack is only tested.
 - **Every rack can be solved.** Its own two words are listed, and the player's moves can ring them.
   Any two different listed words of one length can be cast, and no others.
-- **A rack's pairs are exactly those that a row accepts,** and each is counted once.
-- **A hint always helps.** It puts a bell right, undoes nothing that was right for the pair that it
-  leads to, and never panics. That pair is a nearest one that hasn't been found, as long as any is
-  left. One hint for each hook solves any row, and a solved row is left alone.
+- **A rack's list of pairs has every pair that solves it,** once each, and no others.
+- **A hint puts one more bell right,** and undoes none that was right for the pair that it aims at.
+  It aims at the nearest pair that you haven't found, if any is left, but may finish a found one on
+  the way. One hint for each hook solves any row, and a solved row is left alone.
 - **Typing either word of any pair solves an empty rack,** from its first hook, with that word in the
-  middle. On any row, the search for an exchange misses none that's allowed, whether to free a bell
-  or to solve the rack.
+  middle. On any row, if an allowed exchange would free a bell for your letter, or solve the rack,
+  typing finds it.
 - **Typing never changes a middle letter that's showing,** and never moves or turns a bell that the
   player or a hint placed.
-- Noting a pair or a hint loses no find, lists none twice, and takes away no star. It changes
-  nothing that's kept under another rack's name.
+- Finding a pair or taking a hint loses no find, lists none twice, and takes away no star. It changes
+  no other day, and nothing that's saved under another rack's name.
 - **No find or hint on a rack from a link changes a numbered rack's finds or star,** even if the two
   have the same bells.
-- No rack that the foundry can draw at random has a numbered rack's two words, either way round, or
-  the current rack's. Nor does it have those of a solved rack from a link, with a decoy or without,
-  as long as there's another to draw.
-- The score for a solved rack goes along the hooks three times: middle, edge, and both.
-- **A day counts toward a streak exactly when its first pair was noted on that date.** No later hint
+- A random rack never has a numbered rack's two words, either way round, or the current rack's. Nor
+  does it have those of a link that you've solved, with a decoy or without, while an unsolved rack is
+  left to draw. Recognizing the unsolved ones is only tested.
+- A solved rack's tune goes along the hooks three times: middle, edge, and both.
+- **A day counts toward a streak exactly when its first pair was found on that date.** No later hint
   or find, on that day or another, changes that or its star, whatever the clock says by then.
-  Reading the date from the device, and keeping other racks out of the diary, are only tested.
+  Reading the device's date, and keeping other racks' finds out of the calendar, are only tested.
 - A day's hints are counted until its first pair, and it has a star exactly when there were none.
-  Noting a pair or a hint loses no find, lists none twice, and changes no other day.
 - The streak is the whole run of on-time days that ends today, or yesterday if today is unsolved. The
   best is the longest run that there is.
 - A day's address is accepted exactly when it's a date from day 1 to today.
 - **A day's bells and clue are worked out from its number alone,** and are the same 364 days later.
-- **A result's first line gives away no word that was found.** Two players who have the same number
-  of pairs, of hints and of days in their run get the same line.
+- **A shared result doesn't show which pairs you found.** Two players with the same number of pairs,
+  of hints and of days in their run get the same first line. That it leaves out the clued words is
+  only tested.
 
-The proofs stop at rules/ and the score. They take the word list as it is, and say nothing about
-whether its words are real. They don't say that the page ever finds a decoy of its own: its search is
-cautious, and if it turned down all that were offered, the rack would have none. Nor do they say that
-the page calls these rules at the right time, or shows and plays what they answer.
+The proofs cover these rules, but not the page around them. That it uses them at the right time, and
+shows, plays and saves what they answer, is only tested. So is its search for a decoy of its own: if
+none passed the check, the rack would have none. The proofs take the word list as it is, and say
+nothing about whether its words are real.
 
 ### Checked as it's built or run
 
