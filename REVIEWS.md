@@ -38,3 +38,53 @@ All of it was on the built page, in Chromium, by mouse, touch or keys.
 
 Two limits that the owner has already accepted are as README.md gives them. A link that's cut short
 can lose its decoy or open CAM / ELK without a warning, and a real word such as FLAX isn't listed.
+
+## 9 January 2027, a second review, at 09e39dd
+
+**One small bug found.** No find was lost to the page, and no answer was wrong.
+
+### The bug
+
+**In high-contrast mode, the Sound button can't be seen while the sound is on.**
+
+- **Input:** turn on forced colors, as a Windows contrast theme does, and open `/?rack=1` in a new
+  browser. I used Chromium's emulation, `forced-colors: active`, with the light and the dark scheme.
+- **Right:** the button shows, as the top bar's other four do. The sound starts on, and this is the
+  page's only way to turn it off.
+- **Seen:** there's a blank space after How to play. The icon and its border are white on white, or
+  black on black. A click on the space does mute the page, and only then does the button appear.
+
+### What was tried
+
+All of it was on the built page, in Chromium, and on what the first review doesn't list.
+
+- **Links that were already sent.** 600 links and the 24 numbered racks opened the same bells, in the
+  same order, here and in builds of 2a45da5 and c80a352. Finds that the older build saved were kept,
+  even while a tab of it went on saving beside this one.
+- **Saved play:** a tab that was frozen or came back by Back, two tabs solving at once, a restart,
+  storage that was full and then freed, a diary that was cut short, and a site on plain HTTP.
+- **3,080 random taps, drags and keys** on seven racks, some with twin bells or anagrams. After each,
+  the readings matched the bells, the verdict matched the word list, and no find was missing.
+- Two fingers, a canceled touch, a long press, a right click, and Escape or Back during a drag.
+  Typing behind the Calendar and Share dialogs below a solved day.
+- Clocks that change at midnight in Santiago and Havana, UTC+14 and UTC-11, and 29 February 2028.
+- The finale's notes and timing, Replay twice, leaving during a tune, and muting 150 times.
+- All 24 racks in one sitting, and the longest clues in Chinese and emoji. By a separate search, none
+  of the themes' 1,294 pairs hides a numbered or daily rack's words as another pair.
+- Ten windows from 280 to 2560 wide. No button was covered. At 280 the calendar scrolls sideways.
+
+### For the owner to decide
+
+1. **Adding a word can close a link that's been sent.** README.md says so, but the ticket wants every
+   such link to keep its rack. FLAG and WIND with the decoy DX give `/?bells=qdzmjcol-op&decoy=true`,
+   which opens today. In a copy with FLAX added to the list, it "doesn't lead to a rack", and the
+   page suggests that it was badly copied. So settle this before adding any missing word.
+2. **One word twice counts as a pair when a decoy is checked.** CAT and COT with the decoy UU get
+   "the bells would also ring CUT / CUT", though the same form says that the two words have to be
+   different. SPEC.md can be read either way.
+3. **Scrolling during a drag parts the bell from the pointer.** At 844 by 390, scroll down to the mat
+   of rack 24, pick up a bell, and turn the wheel back to the top. The bell is drawn 157 pixels below
+   the pointer. It still lands on the hook that's lit.
+
+A limit that the owner has accepted is as README.md gives it. A browser that was killed 0.3 s after
+today's rack was solved lost the find, and one that was killed after 10 s kept it.
