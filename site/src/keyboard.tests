@@ -1,5 +1,5 @@
-import test_tabs { BrowserTab, css, open_tab, role }
-import ./helpers { QuietSpeaker, readings, status }
+import test_tabs { BrowserTab, css, open_tab, role, wait }
+import ./helpers { QuietSpeaker, pitches, readings, status }
 import ./links
 import ./rules/levels
 import ./rules/pair { Pair }
@@ -140,4 +140,38 @@ test "a word that has two partners gets the one that the rack was cast from" {
   edge = each("wrap", "warp")
   tab = open_tab("{links.address_of(Pair { middle: "moon", edge }, "", false)}")
   expect after(tab, "m o o n") == "MOON {edge.upper_ascii()}"
+}
+
+test "Enter and Space after a typed word leave it and its tune alone, and Up still turns the bell" {
+  tab = open_tab("/?rack=1")
+  expect after(tab, "c a t enter space") == "CAT DOG"
+  wait(1m)
+  expect pitches()[3..] == [9, 4, 0, 12, 7, 4, 9, 12, 4, 7, 0, 4]
+  expect after(tab, "up") == "CAG DOT"
+}
+
+test "they leave half a word alone too, and turn a bell that Tab has reached" {
+  key = each("enter", "space")
+  tab = open_tab("/?rack=1")
+  expect after(tab, "c a {key}") == "CA· DO·"
+  expect after(tab, "t tab") == "CAT DOG" and tab.is_focused("Turn A and O on hook 2")
+  expect after(tab, key) == "COT DAG"
+}
+
+test "they turn the typed bell itself once it's clicked, or Tab has come back to it" {
+  key = each("enter", "space")
+  tab = open_tab("/?rack=1")
+  expect after(tab, "c a tab shift+tab {key}") == "CO· DA·"
+  expect after(tab, "t {key}") == "COT DAG"
+  wait(1s)
+  tab.click("Turn T and G on hook 3")
+  expect readings(tab) == "COG DAT"
+  expect after(tab, key) == "COT DAG"
+}
+
+test "they still press the other buttons after a typed letter" {
+  tab = open_tab("/?rack=1")
+  tab.press("c")
+  tab.press_in("Hint", each("enter", "space"))
+  expect readings(tab) == "CA· DO·"
 }
