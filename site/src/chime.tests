@@ -1,5 +1,6 @@
 import test_tabs { BrowserTab, css, open_tab, wait }
-import ./helpers { QuietSpeaker, pitches, solve_by_hints, spell }
+import ./helpers { QuietSpeaker, pitches, readings, solve_by_hints, spell, status, type_word }
+import ./rules/levels
 
 with test_tabs, Speaker = QuietSpeaker {}
 
@@ -123,6 +124,29 @@ test "every pair gets its finale, even one that was found before, whichever move
     if not tab.is_disabled("Clear") { tab.click("Clear") }
     for key in keys.words() { tab.press(key) }
     expect listen(tab) == finale_on_show(tab)
+  }
+}
+
+test "either word of any pair, and then Enter or Space, leaves a rack solved and plays its tune" {
+  set_time_limit(120s)
+  (zone, key) = each((Zone.middle, "enter"), (Zone.edge, "space"))
+  tab = open_tab("/")
+  for level in levels.all {
+    for pair in level.puzzle.rack.pairs() {
+      tab.visit("/?rack={level.number}")
+      type_word(tab, pair.word(zone))
+      start = pitches().size
+
+      // Once before the tune starts, and once in the middle of it.
+      for pause in [2s, 20s] {
+        tab.press(key)
+        expect readings(tab).starts_with(pair.word(zone).upper_ascii())
+        expect status(tab).ends_with("ring true.")
+        wait(pause)
+      }
+
+      expect pitches()[start..] == finale_on_show(tab)
+    }
   }
 }
 

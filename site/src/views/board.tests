@@ -50,6 +50,8 @@ data Model {
   chosen: Int? = none,
   // For each hook, whether its bell is as a letter left it.
   is_typed: List<Bool>,
+  // The bell that has the focus, if a typed letter put it there.
+  typed_focus: Int? = none,
   finds: List<(Text, Text)> = [],
 }
 
@@ -72,7 +74,17 @@ fn Model.note_find(edit self) {
   }
 }
 
+fn click(tab: BrowserTab, edit model: Model, label: Str) {
+  tab.click(label)
+  model.typed_focus = none
+}
+
 fn tap(tab: BrowserTab, edit model: Model, id: Int) {
+  if model.typed_focus == id {
+    for key in ["tab", "shift+tab"] { tab.press(key) }
+  }
+
+  model.typed_focus = none
   tab.press_in(css("#bell-{id}"), "enter")
   if model.hooks.has(some(id)) {
     model.faces[id] = model.faces[id][1..] + model.faces[id][..1]
@@ -88,6 +100,7 @@ fn tap(tab: BrowserTab, edit model: Model, id: Int) {
 fn shift(tab: BrowserTab, edit model: Model, hook: Int, step: Int) {
   id = model.hooks[hook] else return
   tab.press_in(css("#bell-{id}"), if step < 0 { "left" } else { "right" })
+  if model.typed_focus != id { model.typed_focus = none }
   if 0 <= hook + step < model.hooks.size {
     model.is_typed[hook] = false
     model.is_typed[hook + step] = false
@@ -99,7 +112,7 @@ fn shift(tab: BrowserTab, edit model: Model, hook: Int, step: Int) {
 
 fn clear(tab: BrowserTab, edit model: Model) {
   if model.hooks.all(held => held is none) { return }
-  tab.click("Clear")
+  click(tab, edit model, "Clear")
   model.hooks.fill(none)
   model.chosen = none
 }
@@ -143,6 +156,7 @@ fn hang_by_key(tab: BrowserTab, edit model: Model, key: Str) {
     if is_changed { model.is_typed[hook] = key != "?" }
   }
 
+  if key != "?" and model.next_hook() is some(hook) { model.typed_focus = hooks[hook] }
   model.faces = faces
   model.hooks = hooks
   model.chosen = none
@@ -154,11 +168,11 @@ fn make(move: Move, tab: BrowserTab, edit model: Model, pairs: [(Str, Str)]) {
   match move {
     :tap(n) => tap(tab, edit model, n % model.faces.size)
     :choose(n) => if model.hooks[n % hook_count] is none {
-      tab.click("Use hook {n % hook_count + 1} next")
+      click(tab, edit model, "Use hook {n % hook_count + 1} next")
       model.chosen = n % hook_count
     }
     :take_down(n) => if model.hooks[n % hook_count] is not none {
-      tab.click("Take down the bell on hook {n % hook_count + 1}")
+      click(tab, edit model, "Take down the bell on hook {n % hook_count + 1}")
       model.hooks[n % hook_count] = none
     }
     :left(n) => shift(tab, edit model, n % hook_count, -1)
@@ -216,6 +230,11 @@ fn play(address: Str, pairs: [(Str, Str)], moves: [Move]) {
   for move in moves {
     make(move, tab, edit model, pairs)
     expect_to_show(tab, model)
+    if model.typed_focus is none { continue }
+    for key in ["enter", "space"] {
+      tab.press(key)
+      expect_to_show(tab, model)
+    }
   }
 }
 
