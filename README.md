@@ -23,6 +23,8 @@ only been tried in Chromium.
   they're exchanged to solve the rack if they can: as the clue's pair, or else with the edge word
   that's first in the alphabet. An exchange costs no star, and leaves alone any bell that you or a
   hint moved or turned.
+- While the focus is where a typed letter put it, Enter and Space do nothing. Once you Tab to a bell
+  or click it, they hang it or turn it.
 - **Racks** has 24 puzzles with clues, of three to six letters. From the 13th, one bell is a decoy.
 - A clue points to one pair, but some racks hide others. The page says how many are left.
 - **Hint** puts one bell right. A rack whose first pair was found without one gets a star.
@@ -169,6 +171,7 @@ nothing about whether its words are real.
 - All that the page shows and does, including the count of hidden pairs, tapping, dragging, the keys
   and the layout. Random games on two racks are compared with a plain model after every move, and so
   is typing on racks whose bells share letters.
+- That Enter and Space leave a typed word and its tune alone, for every pair of the numbered racks.
 
 ## Decisions
 

@@ -30,10 +30,28 @@ pub const commands = bell_commands + row_commands
 pub helper keyboard(play: game) {
   var listener = shortcuts.Listener()
 
+  // The bell that a letter gave the focus to, until the player moves the focus or clicks.
+  var typed_bell: Int? = none
+
+  // A window that's left and come back to gives the focus to the same bell again.
+  pub fn note_focus() {
+    if play.focused_bell != @typed_bell { @typed_bell = none }
+  }
+
+  pub fn note_click() { @typed_bell = none }
+
   pub fn press(key: KeyEvent) {
     if letter_of(key) is some(letter) {
       key.prevent_default()
-      if play.hang_letter(letter) is some(id) { Window.focus("bell-{id}") }
+      id = play.hang_letter(letter) else return
+      @typed_bell = id
+      Window.focus("bell-{id}")
+      return
+    }
+
+    // People end a word with these, and don't mean to press its last bell.
+    if @typed_bell is not none and key.key is "Enter" | " " {
+      key.prevent_default()
       return
     }
 

@@ -18,7 +18,13 @@ pub view Board(puzzle: Puzzle, heading: Str, onward: view()) {
   live is_compact = puzzle.source is :daily(_)
 
   // Only the page's outermost element hears keys when nothing has the focus.
-  <div class="app dark" on.keydown={@keys.press(event)}>
+  <div
+    class="app dark"
+    role="presentation"
+    on.keydown={@keys.press(event)}
+    on.focusin={@keys.note_focus()}
+    on.click={@keys.note_click()}
+  >
     <TopBar puzzle={puzzle}/>
     <main>
       <hgroup>
