@@ -72,4 +72,5 @@ def play(tab):
     expect_texts(tab, ".hung", [])
 
 
-listen_to_rack(1, play)
+if __name__ == "__main__":
+    listen_to_rack(1, play)
