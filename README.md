@@ -28,6 +28,7 @@ only been tried in Chromium.
 - **Racks** has 24 puzzles with clues, of three to six letters. From the 13th, one bell is a decoy.
 - A clue points to one pair, but some racks hide others. The page says how many are left.
 - **Hint** puts one bell right. A rack whose first pair was found without one gets a star.
+- A second press on the spot that opened a rack, within a second, takes no hint and costs no star.
 - **Foundry** casts racks at random, or from your own two words, with a link to send to a friend.
   It passes over words whose rack you've solved, until no other rack of that size is left.
 
@@ -172,6 +173,8 @@ nothing about whether its words are real.
   and the layout. Random games on two racks are compared with a plain model after every move, and so
   is typing on racks whose bells share letters.
 - That Enter and Space leave a typed word and its tune alone, for every pair of the numbered racks.
+- That a second press takes no hint. test/presses.py tries each way of opening a rack, by mouse and
+  by touch, with Hint moved under the pointer.
 
 ## Decisions
 
@@ -194,6 +197,8 @@ nothing about whether its words are real.
 - A tune goes on along the row while the sound is off, so its later notes are heard if it's put back
   on.
 - A chosen hook is forgotten once any bell is hung, even by a hint.
+- A press counts as on the same spot if it's within 20 pixels. Anywhere else, or by a key, Hint works
+  at once. The page can't see a press in another site or app, so it doesn't count one of those.
 - A held key makes its move once, except for Left, Right and Backspace, which repeat.
 - A link disguises its words and its decoy, but doesn't keep them secret. Nor are the daily racks
   secret from someone who reads the page's code.
@@ -211,7 +216,7 @@ nothing about whether its words are real.
 | rules/lists/ | The word lists, and the daily racks with their clues |
 | rules/proofs/ | Lemmas, and the proofs that every pair can be rung, and that hints and typing solve a rack |
 | sound/ | The tuning, the score, the synthesis, and the speaker that plays it |
-| game.stet, chime.stet, keyboard.stet | The state of the rack that's being played |
+| game.stet, chime.stet, keyboard.stet, presses.stet | The state of the rack that's being played |
 | saved.stet, today.stet | What's kept in the browser, and today's date |
 | views/, app.stet | What's drawn, and at which address |
 

@@ -3,6 +3,7 @@ import icons { Icon }
 import router
 import time { Date }
 import ./links
+import ./presses
 import ./rules/daily
 import ./rules/days { Day, Refusal }
 import ./rules/levels { Level }
@@ -49,7 +50,11 @@ view NumberedRack(level: Level) {
   <Board puzzle={level.puzzle} heading="Rack {level.number} · {level.hall.title}">
     view onward() {
       if saved.progress.level_after(level.number) is some(next) {
-        <a class="button primary" href="/?rack={next.number}">
+        <a
+          class="button primary"
+          href="/?rack={next.number}"
+          on.click={presses.note_opening(event)}
+        >
           "Next rack"<Icon name={icons.arrow_right}/>
         </a>
       } else {
@@ -104,7 +109,10 @@ view CastRack(code: Str, clue: Str, wants_decoy: Bool) {
 view AnotherRack(like: Puzzle, label: Str) {
   <button
     class="primary"
-    on.click={links.go_to_random_rack(like.rack.hook_count, like.rack.decoy is not none, like)}
+    on.click={
+      presses.note_opening(event)
+      links.go_to_random_rack(like.rack.hook_count, like.rack.decoy is not none, like)
+    }
   >
     {label}<Icon name={icons.arrow_right}/>
   </button>

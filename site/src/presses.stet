@@ -1,1 +1,37 @@
-// Tells a second press on whatever opened a rack from a press that's meant for the rack.
+// Tells a second press on whatever opened a rack from a press that's meant for the rack's Hint.
+import browser
+
+const longest_gap_ms = 1000.0
+
+// A finger never comes down on quite the same pixel twice.
+const widest_slip = 20.0
+
+// Only the browser's own event has the spot on the screen. The spot in the window won't do, since a
+// new rack scrolls to its top, which moves a view that's zoomed in.
+data Press { time_ms: F64, spot: browser.MouseEvent }
+
+var opening: Press? = none
+var down_since_ms: F64? = none
+
+// Every link or button that opens a rack calls this when it's clicked.
+pub fn note_opening(click: PointerEvent) { @opening = press_of(click) }
+
+pub fn note_pointer_down(event: PointerEvent) { @down_since_ms = event.time_stamp }
+
+// Whether this click began within a second of the one that opened the rack, and on the same spot.
+pub fn is_repeat(click: PointerEvent) -> Bool {
+  began_ms = @down_since_ms.take() else click.time_stamp
+  (some(first), some(second)) = (@opening, press_of(click)) else return false
+  began_ms - first.time_ms <= longest_gap_ms and distance(first.spot, second.spot) <= widest_slip
+}
+
+// A click that a key made isn't a press.
+fn press_of(click: PointerEvent) -> Press? {
+  if click.click_count == 0 { return none }
+  spot = try browser.event_of(click.handle)?.as<browser.MouseEvent>()
+  Press { time_ms: click.time_stamp, spot }
+}
+
+fn distance(one: browser.MouseEvent, other: browser.MouseEvent) -> F64 {
+  (one.screen_x - other.screen_x).hypot(one.screen_y - other.screen_y)
+}

@@ -3,6 +3,7 @@ import icons { Icon }
 import ../chime { chime }
 import ../game { game }
 import ../keyboard { keyboard }
+import ../presses
 import ../rules/puzzle { Puzzle }
 import ./stage { Stage }
 import ./top_bar { TopBar }
@@ -53,7 +54,12 @@ view Buttons(play: game) {
     "Clear"
   </button>
   if play.solution is none {
-    <button on.click={play.give_hint()}><Icon name={icons.lightbulb}/>"Hint"</button>
+    <button
+      on.pointerdown={presses.note_pointer_down(event)}
+      on.click={if not presses.is_repeat(event) { play.give_hint() }}
+    >
+      <Icon name={icons.lightbulb}/>"Hint"
+    </button>
   } else {
     <button on.click={play.play_finale()}><Icon name={icons.music}/>"Replay"</button>
   }

@@ -2,6 +2,7 @@
 import icons { Icon }
 import time { Date, YearMonth }
 import ../links
+import ../presses
 import ../rules/daily
 import ../rules/days { Day, Weekday }
 import ../rules/diary { Entry }
@@ -31,7 +32,15 @@ pub view Calendar(current: Puzzle, on.close) {
         <div><dt>"Best"</dt><dd class="best">{saved.diary.best_streak()}</dd></div>
       </dl>
       if today.day is some(day) {
-        <a class="button primary" href={links.address_of_day(day)} autofocus on.click={on.close()}>
+        <a
+          class="button primary"
+          href={links.address_of_day(day)}
+          autofocus
+          on.click={
+            presses.note_opening(event)
+            on.close()
+          }
+        >
           "Today's rack"<Icon name={icons.arrow_right}/>
         </a>
       } else {
@@ -100,7 +109,10 @@ view DayLink(day: Day, is_current: Bool, on.choose) {
     style.--weekday={@date.weekday()}
     aria-label="{wording.long_date(day)}, {describe(@entry, @pair_count)}"
     aria-current={if is_current { "page" }}
-    on.click={on.choose()}
+    on.click={
+      presses.note_opening(event)
+      on.choose()
+    }
   >
     <b>{@date.day}</b>
     if @entry.is_solved() {

@@ -1,5 +1,6 @@
 // What shows in place of a rack when the address doesn't name one, or names a day that's closed.
 import ../links
+import ../presses
 import ../rules/days { Refusal }
 import ../today
 import ./bell_art
@@ -14,7 +15,7 @@ pub view DeadEnd() {
 pub view ClosedDay(refusal: Refusal) {
   <NoBells reason={explain(refusal)}>
     if today.day is some(day) {
-      <a class="button primary" href={links.address_of_day(day)}>"Play today's rack"</a>
+      <WayOut to={links.address_of_day(day)} label="Play today's rack"/>
     } else {
       <BackToRacks/>
     }
@@ -29,7 +30,11 @@ fn explain(refusal: Refusal) -> Text {
   }
 }
 
-view BackToRacks() { <a class="button primary" href="/">"Go to the racks"</a> }
+view BackToRacks() { <WayOut to="/" label="Go to the racks"/> }
+
+view WayOut(to: Href, label: Str) {
+  <a class="button primary" href={to} on.click={presses.note_opening(event)}>{label}</a>
+}
 
 view NoBells(reason: Str, children: view()) {
   <main class="dark">

@@ -3,6 +3,7 @@ import browser
 import icons { Icon }
 import unicode
 import ../links
+import ../presses
 import ../rules/bell
 import ../rules/pair { Pair }
 import ../rules/puzzle { Puzzle }
@@ -105,7 +106,16 @@ view Gift(address: Href, summary: Str, on.leave) {
       <button type="button" class="primary" on.click={copy_link()}>
         <Icon name={icons.link}/>"Copy the link"
       </button>
-      <a class="button" href={address} on.click={on.leave()}>"Try it"</a>
+      <a
+        class="button"
+        href={address}
+        on.click={
+          presses.note_opening(event)
+          on.leave()
+        }
+      >
+        "Try it"
+      </a>
     </div>
   </div>
 }

@@ -1,5 +1,6 @@
 // Every numbered rack, hall by hall, with how far the player has got.
 import icons { Icon }
+import ../presses
 import ../rules/levels { Hall, Level }
 import ../rules/progress { Standing }
 import ../rules/puzzle { Puzzle }
@@ -37,7 +38,10 @@ view RackLink(level: Level, is_current: Bool, on.choose) {
     class.solved={@standing != :unsolved}
     aria-label="Rack {level.number}, {describe(@standing)}"
     aria-current={if is_current { "page" }}
-    on.click={on.choose()}
+    on.click={
+      presses.note_opening(event)
+      on.choose()
+    }
   >
     <span class="count">
       {level.number}

@@ -1,5 +1,6 @@
 // Asks what size of rack to draw at random.
 import ../links
+import ../presses
 import ../rules/puzzle { Puzzle }
 import ../rules/words { Length }
 
@@ -27,7 +28,7 @@ pub view RandomForm(current: Puzzle) {
     </div>
     <div class="row">
       <label><input type="checkbox" checked={edit @wants_decoy}/>"Add a decoy"</label>
-      <button class="primary end">"Surprise me"</button>
+      <button class="primary end" on.click={presses.note_opening(event)}>"Surprise me"</button>
     </div>
   </form>
 }
