@@ -7,7 +7,7 @@ import json
 import sys
 
 sys.dont_write_bytecode = True
-from device import click
+from device import click, hold_clock, visit
 from speaker import listen_to_rack
 
 # Contrast is as WCAG defines it. What's behind a thing is taken to be the median of its box.
@@ -32,6 +32,22 @@ READ_PIXELS = """async (picture, boxes) => {
     };
   });
 }"""
+
+# Each word and picture in each button or link that can be reached, with that control's name.
+PARTS = """[...(document.querySelector('dialog') ?? document).querySelectorAll('a, button')]
+  .flatMap(control => [control, ...control.querySelectorAll('*:not(svg *)')]
+    .flatMap(element => [...element.childNodes])
+    .filter(node => node.nodeName === 'svg' || node.nodeName === '#text' && node.data.trim())
+    .map(node => {
+      const range = new Range();
+      range.selectNode(node);
+      const name = control.ariaLabel || control.title || control.textContent;
+      return Object.assign(range.getBoundingClientRect(), { name });
+    }))
+  .filter(box => box.width > 0)"""
+
+# What WCAG asks of text.
+PLAIN = 4.5
 
 
 def look(tab, boxes):
@@ -67,8 +83,40 @@ def faults_of_sound_and_hooks(tab):
             yield f"hook {chosen + 1} is next, and is no bolder than the others"
         click(tab, f"Use hook {(chosen + 1) % 3 + 1} next")
 
+    before = look_at(tab, ".hook")[1]
+    tab.run("document.querySelectorAll('.hook')[1].classList.add('target')")
+    if look_at(tab, ".hook")[1]["ink"] < 1.5 * before["ink"]:
+        yield "the hook that a dragged bell would land on isn't lit"
+
+
+def screens(tab):
+    """Shows each screen in turn, with its buttons on, off, current and disabled."""
+    for address, word in [("/?rack=14", "gold"), ("/?day=2027-03-01", "gift")]:
+        visit(tab, address)
+        for letters in ["", word]:
+            tab.press(*letters)
+            yield
+            for dialog in ["Daily", "Racks", "Foundry", "How to play"]:
+                click(tab, dialog)
+                yield
+                click(tab, "Close")
+            click(tab, "Sound")
+    visit(tab, "/?bells=lost")
+    yield
+
+
+def faint_controls(tab):
+    faint = {}
+    for _ in screens(tab):
+        names = tab.run(f"{PARTS}.map(box => box.name)")
+        for name, part in zip(names, look(tab, PARTS), strict=True):
+            if part["contrast"] < PLAIN:
+                faint[name] = part["contrast"]
+    return [f"{name} has a contrast of {contrast}" for name, contrast in faint.items()]
+
 
 def play(tab):
+    hold_clock(tab, "2027-03-01T12:00Z")
     tab.call("Emulation.setDeviceMetricsOverride",
              width=1000, height=800, deviceScaleFactor=2, mobile=False)
     faults = []
@@ -76,7 +124,10 @@ def play(tab):
         features = {"forced-colors": "active", "prefers-color-scheme": theme}
         tab.call("Emulation.setEmulatedMedia",
                  features=[{"name": name, "value": value} for name, value in features.items()])
-        faults += [f"{theme}: {fault}" for fault in faults_of_sound_and_hooks(tab)]
+        tab.run("localStorage.clear()")
+        visit(tab, "/?rack=1")
+        found = [*faults_of_sound_and_hooks(tab), *faint_controls(tab)]
+        faults += [f"{theme}: {fault}" for fault in found]
     assert not faults, "\n".join(faults)
 
 

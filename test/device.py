@@ -14,6 +14,19 @@ def set_clock(tab, moment):
     tab.run(f"Date.now = () => Date.parse('{moment}')")
 
 
+def hold_clock(tab, moment):
+    """Sets the clock of every page that's loaded from now on."""
+    tab.call("Emulation.setTimezoneOverride", timezoneId="UTC")
+    tab.call("Page.addScriptToEvaluateOnNewDocument",
+             source=f"Date.now = () => Date.parse('{moment}')")
+
+
+def visit(tab, address):
+    tab.run("window.isOld = true")
+    tab.call("Page.navigate", url=tab.run("location.origin") + address)
+    tab.wait_for("!window.isOld && document.querySelector('main') !== null", "nothing is drawn")
+
+
 def expect_texts(tab, selector, expected):
     texts = f"[...document.querySelectorAll('{selector}')].map(it => it.value || it.textContent)"
     same = f"JSON.stringify({texts}) === JSON.stringify({json.dumps(expected)})"

@@ -8,7 +8,7 @@ import sys
 import time
 
 sys.dont_write_bytecode = True
-from device import click
+from device import click, hold_clock, visit
 from speaker import listen_to_rack
 
 # Each screen's address, the word that solves it, and the buttons that lead on from there.
@@ -43,9 +43,8 @@ def settle(tab):
 
 
 def show(tab, address, word, buttons):
-    tab.run("localStorage.clear(); window.isOld = true")
-    tab.call("Page.navigate", url=tab.run("location.origin") + address)
-    tab.wait_for("!window.isOld && document.querySelector('main') !== null", "nothing is drawn")
+    tab.run("localStorage.clear()")
+    visit(tab, address)
     tab.press(*word)
     for label in buttons:
         tab.run(WRITE_WORDS)
@@ -117,9 +116,7 @@ def try_control(tab, press, index):
 
 
 def play(tab):
-    tab.call("Page.addScriptToEvaluateOnNewDocument",
-             source="Date.now = () => Date.parse('2027-03-01T12:00Z')")
-    tab.call("Emulation.setTimezoneOverride", timezoneId="UTC")
+    hold_clock(tab, "2027-03-01T12:00Z")
     faults = []
     for press, width, height in [(by_mouse, 1280, 800), (by_finger, 844, 390)]:
         is_phone = press is by_finger
