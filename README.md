@@ -175,6 +175,9 @@ nothing about whether its words are real.
 - That Enter and Space leave a typed word and its tune alone, for every pair of the numbered racks.
 - That a second press takes no hint. test/presses.py tries each way of opening a rack, by mouse and
   by touch, with Hint moved under the pointer.
+- High contrast. With forced colors on, light and dark, test/contrast.py measures the words and icons
+  of the buttons and links, on, off and disabled, and that the next hook is drawn bolder. That's
+  Chromium's emulation, and no real Windows theme has been tried.
 
 ## Decisions
 

@@ -30,3 +30,18 @@ body {
 @media (prefers-reduced-motion: reduce) {
   *, ::before, ::after { animation: none !important; transition: none !important }
 }
+
+@media (forced-colors: active) {
+  /* The look exempts what's pressed or current from the theme, which lets the page's colors through. */
+  [aria-pressed="true"]:not(.segmented *), [aria-current] {
+    forced-color-adjust: auto !important;
+    color: ButtonText !important;
+    background: ButtonFace !important;
+  }
+
+  [aria-current] { border-width: 3px !important }
+
+  /* The theme doesn't change an icon's own color, and has one for what's disabled. */
+  svg { color: inherit !important }
+  :disabled, [aria-disabled="true"] { color: GrayText !important; opacity: 1 !important }
+}

@@ -189,3 +189,10 @@
 @media (hover: hover) {
   .bell:hover { filter: drop-shadow(0 5px 5px #0009) brightness(1.15) }
 }
+
+/* A theme's colors leave only lines to tell the hooks apart. */
+@media (forced-colors: active) {
+  .hook .vacancy { opacity: 1 }
+  .vacancy[aria-pressed="true"] :global(path) { stroke-width: 3; stroke-dasharray: none }
+  .target { outline: 4px solid Highlight; outline-offset: -4px }
+}
