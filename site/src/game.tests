@@ -1,5 +1,5 @@
 import test_tabs { css, open_tab, wait }
-import ./helpers { QuietSpeaker, advice, pitches, readings, spell, status }
+import ./helpers { QuietSpeaker, advice, pitches, readings, spell, status, type_word }
 import ./sound/speaker { Speaker }
 
 with test_tabs, Speaker = QuietSpeaker {}
@@ -49,6 +49,35 @@ test "hints solve a rack a bell at a time, and then lead to its other pair" {
   tab.click("Clear")
   for _ in 0..4 { tab.click("Hint") }
   expect tab.texts(css(".finds li")).size == 2 and advice(tab) == "These bells hide no more pairs."
+}
+
+test "a hint puts another bell right rather than finish a found pair, while one is hidden" {
+  tab = open_tab("/?rack=6")
+  type_word(tab, "moon")
+  tab.click("Take down the bell on hook 1")
+  tab.click("Hint")
+  expect readings(tab) == "·ONO ·IED"
+  tab.click("Hint")
+  expect readings(tab) == "MONO TIED"
+  expect tab.texts(css(".finds li")) == ["MOON / TIDE", "MONO / TIED"]
+  tab.click("Take down the bell on hook 1")
+  tab.click("Hint")
+  expect readings(tab) == "MONO TIED"
+}
+
+test "a hint goes on if each single bell would finish a found pair" {
+  tab = open_tab("/?rack=8")
+  for index, word in ["lilt", "last", "list", "salt"] {
+    if index > 0 { tab.click("Clear") }
+    type_word(tab, word)
+  }
+
+  tab.click("Turn S and L on hook 1")
+  tab.press("right")
+  expect readings(tab) == "ALLT ISME" and tab.count(css(".unfound")) == 1
+  tab.click("Hint")
+  expect readings(tab) == "SILT LAME"
+  expect tab.count(css(".finds li")) == 5 and tab.count(css(".unfound")) == 0
 }
 
 test "with every hook taken, the bell that's left only rings, and the page says what to do" {
