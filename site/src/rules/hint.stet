@@ -15,6 +15,11 @@ pub fn give(edit row: Row, found: [Pair]) -> Int? {
   claim if result is none { row == old row }
   claim row.rack == old row.rack
 
+  // While a pair is hidden, a hint never ends on one that the player has, either way round.
+  claim if result is not none and row.solution() is some(pair) and pair.is_among(found) {
+    are_all_found(row.rack, found)
+  }
+
   // Typing won't undo a hint.
   claim every hook, held in row.hooks {
     if result is some(id) and held == id { row.placed[hook] }
