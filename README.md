@@ -28,6 +28,9 @@ only been tried in Chromium.
 - **Racks** has 24 puzzles with clues, of three to six letters. From the 13th, one bell is a decoy.
 - A clue points to one pair, but some racks hide others. The page says how many are left.
 - **Hint** puts one bell right. A rack whose first pair was found without one gets a star.
+- While a pair is hidden, a hint passes over a bell that would finish a pair that you've found. If
+  every bell would, it puts more right, until the row isn't one that you've found. That's still one
+  hint. A row that's already solved takes no hint, and is left as it is.
 - A second press on the spot that opened a rack, within a second, takes no hint and costs no star.
 - **Foundry** casts racks at random, or from your own two words, with a link to send to a friend.
   It passes over words whose rack you've solved, until no other rack of that size is left.
@@ -103,9 +106,11 @@ These hold for every rack and every way of hanging it.
 - **Every rack can be solved.** Its own two words are listed, and the player's moves can ring them.
   Any two different listed words of one length can be cast, and no others.
 - **A rack's list of pairs has every pair that solves it,** once each, and no others.
-- **A hint puts one more bell right,** and undoes none that was right for the pair that it aims at.
-  It aims at the nearest pair that you haven't found, if any is left, but may finish a found one on
-  the way. One hint for each hook solves any row, and a solved row is left alone.
+- **A hint puts at least one more bell right,** and undoes none that was right for the pair that it
+  aims at. It aims at the nearest pair that you haven't found, if any is left. One hint for each hook
+  solves any row, and a solved row is left alone.
+- **While a pair is hidden, no hint ends on a pair that you've found,** either way round. Which bell
+  it takes, and that it takes more only if no single one will do, are only tested.
 - **Typing either word of any pair solves an empty rack,** from its first hook, with that word in the
   middle. On any row, if an allowed exchange would free a bell for your letter, or solve the rack,
   typing finds it.

@@ -7,8 +7,9 @@ import ./row { Row }
 
 part proofs/hint
 
-// Hangs a bell toward a pair that isn't among those `found`, as long as there's one. Returns the
-// bell, or none if the row is already solved.
+// Hangs a bell toward a pair that isn't among those `found`, as long as there's one. If every bell
+// would finish a found pair on the way, it goes on. Returns the last bell, or none if the row is
+// already solved.
 pub fn give(edit row: Row, found: [Pair]) -> Int? {
   claim never panics
   claim (result is none) == ((old row).solution() is not none)
@@ -37,12 +38,91 @@ pub fn give(edit row: Row, found: [Pair]) -> Int? {
 
   if row.solution() is not none { return none }
   goal = closest(row, goals(row, found))
+
+  // A goal that has been found means that no pair is hidden, so there's none to keep clear of.
+  go_toward(edit row, goal, if goal.is_among(found) { [] } else { found })
+}
+
+// Puts bells right until the row is on none of the `shunned` pairs, and returns the last.
+fn go_toward(edit row: Row, goal: Pair, shunned: [Pair]) -> Int {
+  proved require row.rack.rings(goal), row.solution() != goal, not goal.is_among(shunned)
+  claim never panics
+  claim terminates
+  claim row.rack == old row.rack and is_step(old row, row, goal, result)
+  claim not is_on(row, shunned)
+  claim every hook, held in row.hooks { held != result or row.placed[hook] }
+
+  loop {
+    invariant row.rack == old row.rack and row.solution() != goal
+    invariant every hook in 0..row.hooks.size {
+      if is_right(old row, goal, hook) { is_right(row, goal, hook) }
+    }
+
+    decreases row.hooks.size - count_right(row, goal)
+
+    spec before = row
+    move = best_move(row, goal, shunned)
+    put_right(edit row, goal, move)
+    if not is_on(row, shunned) { return move.id }
+    proof a_step_gains(before, row, goal, move.id)
+  }
+}
+
+fn is_on(row: Row, pairs: [Pair]) -> Bool { row.solution() is some(pair) and pair.is_among(pairs) }
+
+// A bell, and the hook that it's to go on.
+data Move { id: Int, hook: Int }
+
+// The bell belongs on that hook, which is wrong, and isn't right where it is.
+spec fn is_useful(row: Row, goal: Pair, move: Move) -> Bool {
+  0 <= move.hook < row.hooks.size
+    and 0 <= move.id < row.rack.bells.size
+    and not is_right(row, goal, move.hook)
+    and row.bell(move.id).bears(goal.middle[move.hook], goal.edge[move.hook])
+    and every at, held in row.hooks { held != move.id or not is_right(row, goal, at) }
+}
+
+// The leftmost move that keeps clear of the `shunned` pairs, or else the leftmost of all.
+fn best_move(row: Row, goal: Pair, shunned: [Pair]) -> Move {
+  proved require row.rack.rings(goal), row.solution() != goal
+  claim never panics
+  claim is_useful(row, goal, result)
+
+  moves = useful_moves(row, goal)
+  for move in moves {
+    var trial = copy row
+    put_right(edit trial, goal, move)
+    if not is_on(trial, shunned) { return move }
+  }
+
+  moves[0]
+}
+
+fn useful_moves(row: Row, goal: Pair) -> List<Move> {
+  proved require row.rack.rings(goal), row.solution() != goal
+  claim never panics
+  claim not result.is_empty()
+  claim every move in result { is_useful(row, goal, move) }
+
   prove if hooks(row).all(hook => is_right(row, goal, hook)) { row.rings(goal.middle, goal.edge) }
-  hook = hooks(row).first_where(hook => not is_right(row, goal, hook)) else never
-  id = bell_for(row, goal, hook)
-  row.hang(id, hook)
-  if not is_right(row, goal, hook) { row.turn(id) }
-  id
+  var moves = List<Move>()
+  for hook in 0..row.hooks.size {
+    if not is_right(row, goal, hook) {
+      moves += bells_for(row, goal, hook).map(id => Move { id, hook })
+    }
+  }
+
+  moves
+}
+
+fn put_right(edit row: Row, goal: Pair, move: Move) {
+  proved require row.rack.rings(goal), is_useful(row, goal, move)
+  claim never panics
+  claim row.rack == old row.rack and is_step(old row, row, goal, move.id)
+  claim every hook, held in row.hooks { held != move.id or row.placed[hook] }
+
+  row.hang(move.id, move.hook)
+  if not is_right(row, goal, move.hook) { row.turn(move.id) }
 }
 
 // The bell now gives the goal's letters on a hook that didn't, and what was right is still right.
@@ -101,18 +181,18 @@ fn closest(row: Row, goals: [Pair]) -> Pair {
   goals.max_by(pair => (count_right(row, pair), pair.is_same_as(answer), pair == answer)) else never
 }
 
-// Two bells may bear the same letters, so this leaves alone any that's already right.
-fn bell_for(row: Row, goal: Pair, hook: Int) -> Int {
+// Two bells may bear the same letters, so this leaves out any that's already right. One that's on
+// the hook comes first, since it only needs turning.
+fn bells_for(row: Row, goal: Pair, hook: Int) -> List<Int> {
   proved require row.rack.rings(goal), 0 <= hook < row.hooks.size, not is_right(row, goal, hook)
   claim never panics
-  claim 0 <= result < row.rack.bells.size
-    and row.bell(result).bears(goal.middle[hook], goal.edge[hook])
-  claim every at, held in row.hooks { held != result or not is_right(row, goal, at) }
+  claim not result.is_empty()
+  claim every id in result { is_useful(row, goal, Move { id, hook }) }
 
   proof a_bell_is_spare(row, goal, hook)
   spare = row.rack.ids().filter(id => not (row.hook_of(id) is some(at) and is_right(row, goal, at)))
   fits = spare.filter(id => row.bell(id).bears(goal.middle[hook], goal.edge[hook]))
-  fits.max_by(id => row.hook_of(id) == hook) else never
+  fits.sorted_by(id => row.hook_of(id) != hook)
 }
 
 fn count_right(row: Row, goal: Pair) -> Int {
