@@ -1,4 +1,4 @@
-import test_tabs { css, open_blank_tab, open_tab, wait }
+import test_tabs { BrowserTab, css, open_blank_tab, open_tab, wait }
 import ../helpers { readings, spell }
 
 with test_tabs
@@ -72,4 +72,56 @@ test "a finger can drag, and a touch that's interrupted moves nothing" {
   wait(1s)
   tab.tap("Turn C and D on hook 2")
   expect readings(tab) == "·D· ·C·"
+}
+
+// A place in the window.
+data Spot { x: F64, y: F64 }
+
+fn center_of(tab: BrowserTab, target: Str) -> Spot {
+  box = tab.bounding_box(target)
+  Spot { x: box.x + box.width / 2.0, y: box.y + box.height / 2.0 }
+}
+
+fn move_to(tab: BrowserTab, spot: Spot) {
+  page = tab.bounding_box(css(".app"))
+  tab.point_at(css(".app"), spot.x - page.x, spot.y - page.y)
+}
+
+// Picks the bell up by its center, moves it up 50 pixels, and returns where the pointer is.
+fn pick_up(tab: BrowserTab, bell: Str) -> Spot {
+  start = center_of(tab, bell)
+  move_to(tab, start)
+  tab.pointer_down()
+  pointer = Spot { ..start, y: start.y - 50.0 }
+  move_to(tab, pointer)
+  pointer
+}
+
+fn expect_bell_at(tab: BrowserTab, pointer: Spot) {
+  wait(50ms)
+  bell = center_of(tab, css(".carried"))
+  expect (bell.x - pointer.x).hypot(bell.y - pointer.y) <= 5.0
+}
+
+fn open_scrolled_rack() -> BrowserTab {
+  tab = open_tab("/?rack=24")
+  tab.resize(844, 390)
+  tab.scroll_by(css("h2"), 0.0, 157.0)
+  wait(1s)
+  expect tab.bounding_box(css(".app")).y == -157.0
+  tab
+}
+
+test "a dragged bell stays under the pointer when the wheel scrolls the page" {
+  tab = open_scrolled_rack()
+  pointer = pick_up(tab, "Hang L and Y")
+  tab.scroll_by(css(".carried"), 0.0, -157.0)
+  expect_bell_at(tab, pointer)
+  expect tab.bounding_box(css(".app")).y == 0.0
+
+  over_hook = center_of(tab, hook(2))
+  move_to(tab, over_hook)
+  expect_bell_at(tab, over_hook)
+  tab.pointer_up()
+  expect readings(tab) == "·L···· ·Y····"
 }
