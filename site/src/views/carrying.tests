@@ -125,3 +125,41 @@ test "a dragged bell stays under the pointer when the wheel scrolls the page" {
   tab.pointer_up()
   expect readings(tab) == "·L···· ·Y····"
 }
+
+// What can move the page or the bell's own place while the pointer is still.
+type Upset = wheel_up | wheel_down | resize | typing
+
+fn Upset.happen(self, tab: BrowserTab) {
+  match self {
+    :wheel_up => tab.scroll_by(css(".carried"), 0.0, -120.0)
+    :wheel_down => tab.scroll_by(css(".carried"), 0.0, 60.0)
+    :resize => tab.resize(900, 600)
+    :typing => tab.press("l")
+  }
+}
+
+// The hook whose column the pointer is in, unless that's down on the mat.
+fn hook_under(tab: BrowserTab, pointer: Spot) -> Int? {
+  if pointer.y >= tab.bounding_box(css(".mat")).y { return none }
+  tab.bounding_boxes(css(".hook")).find_where(box => box.x <= pointer.x < box.x + box.width)
+}
+
+test "whatever moves beneath a held bell, it stays in hand and lands on the hook that's lit" {
+  set_time_limit(120s)
+  upsets = [Upset.all[each(0..Upset.all.size)], Upset.all[each(0..Upset.all.size)]]
+  tab = open_scrolled_rack()
+  pointer = Spot { x: center_of(tab, hook(4)).x, y: pick_up(tab, "Hang L and Y").y + 50.0 }
+  move_to(tab, pointer)
+  for upset in upsets {
+    upset.happen(tab)
+    expect_bell_at(tab, pointer)
+    lit = [1, 2, 3, 4, 5, 6].find_where(
+      number => tab.count(css(".hook:nth-child({number}).target")) == 1
+    )
+    expect lit == hook_under(tab, pointer)
+  }
+
+  landing = hook_under(tab, pointer)
+  tab.pointer_up()
+  expect tab.texts(css(".middle .tile")).find("L") == landing
+}
