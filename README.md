@@ -177,6 +177,8 @@ nothing about whether its words are real.
 - All that the page shows and does, including the count of hidden pairs, tapping, dragging, the keys
   and the layout. Random games on two racks are compared with a plain model after every move, and so
   is typing on racks whose bells share letters.
+- That a dragged bell stays under the pointer through a scroll, a resize or a typed letter, and lands
+  on the hook that's lit.
 - That Enter and Space leave a typed word and its tune alone, for every pair of the numbered racks.
 - That a second press takes no hint. test/presses.py tries each way of opening a rack, by mouse and
   by touch, with Hint moved under the pointer.

@@ -9,7 +9,12 @@ pub type Landing = hook(Int) | mat
 pub helper carry(play: game) {
   pub var bell: Int? = none
   pub var landing: Landing? = none
+
+  // Where the pointer would be if the bell were in its place.
   var start = Point { x: 0.0, y: 0.0 }
+
+  // Where the bell is held, as shares of its width and its height.
+  var grip = Point { x: 0.0, y: 0.0 }
 
   live drag = dragging.drag<Int>(
     on.lift: lift(value),
@@ -18,12 +23,13 @@ pub helper carry(play: game) {
     on.cancel: let_go(),
   )
 
-  // How far the bell is from where it was picked up, in pixels.
+  // How far the bell is from its place, in pixels.
   pub live offset = Point { x: @drag.pointer.x - @start.x, y: @drag.pointer.y - @start.y }
 
   pub fn press(id: Int, event: PointerEvent) {
     if @drag.begin(id, event.handle, on_handle: true) {
       @start = Point { x: event.client_x, y: event.client_y }
+      @grip = Point { x: event.x / event.width, y: event.y / event.height }
     }
   }
 
@@ -36,6 +42,19 @@ pub helper carry(play: game) {
   }
 
   fn aim() { @landing = landing_at(@drag.pointer, play.row.hooks.size) }
+
+  // A scroll, a resize or a key can move the bell's place and the hooks while the pointer is still.
+  task keep_hold {
+    run while @bell is not none
+
+    loop {
+      _ = await Window.next_frame()
+      drawn = page.rect(".carried") else continue
+      @start.x += drawn.x + @grip.x * drawn.width - @drag.pointer.x
+      @start.y += drawn.y + @grip.y * drawn.height - @drag.pointer.y
+      aim()
+    }
+  }
 
   fn put_down() {
     id = @bell else return
