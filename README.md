@@ -47,6 +47,8 @@ The pairs that you've found, your hints and the sound setting are kept in the br
   and gives no link: with B and M, BREAD and HONEY would also ring BREAD and MONEY. Nor can it
   have the same two letters as a real bell, since it could then hang in that bell's place. Any other
   decoy is accepted, and the page never puts one of its own in place of yours.
+- So short words refuse many decoys: CAT and DOG refuse 200 of the 351. A row that reads one listed
+  word twice would be solved, so CAT and COT refuse the decoy UU, which would ring CUT and CUT.
 - Unticking the box leaves the decoy out, and keeps your letters for when it's ticked again.
 - The link carries your decoy in disguise, and opens the same bells in the same order for everyone.
   If that part doesn't give two letters, or gives a decoy that the form would refuse, the link
@@ -81,8 +83,9 @@ The pairs that you've found, your hints and the sound setting are kept in the br
 
 - The page trusts the device's clock. Whoever changes it can open a day early, or solve an old one on
   time.
-- A half-hung row isn't saved, so it's lost on a reload or a change of rack. What you write for a
-  friend stays in the foundry only until the page is reloaded.
+- A half-hung row isn't saved, so it's lost on a reload or a change of rack, and when its day closes
+  because the date has gone back. What you write for a friend stays in the foundry only until the
+  page is reloaded.
 - A browser that's killed may lose its last minute of finds.
 - A link has no check letter. One that's cut short may lose its decoy or its clue without a warning,
   or now and then open another rack, as CAMEL and KOALA become CAM and ELK.
@@ -192,7 +195,8 @@ nothing about whether its words are real.
   add one, put it in its alphabetical place in site/src/rules/lists/. Decoys are checked against the
   list as it is then, so a new word could change a daily rack's bells. A test fails if it does. It
   could also change the page's decoy in a link that's been sent, or close a link whose chosen decoy
-  would now make a pair, and no test can know of those.
+  would now make a pair, and no test can know of those. If a word is ever added, the rule on decoys
+  comes before keeping a link that's been sent.
 - The page's own search for a decoy passes over some bells that you may choose: those whose only
   pairs would need a bell in two places. It stays that way so that links and days keep their decoys.
 - Finds are saved under a rack's words. A link that has a numbered rack's words is saved apart from
@@ -226,7 +230,7 @@ nothing about whether its words are real.
 | rules/lists/ | The word lists, and the daily racks with their clues |
 | rules/proofs/ | Lemmas, and the proofs that every pair can be rung, and that hints and typing solve a rack |
 | sound/ | The tuning, the score, the synthesis, and the speaker that plays it |
-| game.stet, chime.stet, keyboard.stet, presses.stet | The state of the rack that's being played |
+| game.stet, chime.stet, keyboard.stet, presses.stet | The state of the rack that's being played, and the keys and presses that play it |
 | saved.stet, today.stet | What's kept in the browser, and today's date |
 | views/, app.stet | What's drawn, and at which address |
 

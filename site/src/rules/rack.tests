@@ -85,6 +85,14 @@ test "a decoy may be anywhere among the bells, so its place doesn't give it away
   for place in 0..4 { expect places.has(some(place)) }
 }
 
+test "a decoy is refused if the row could then read one word twice" {
+  var rack = rack_of("cat", "cot")
+  expect rack.add_own_decoy(bell.cast('u', 'u'), 0) fails :decoy_rings(Pair {
+    middle: "cut",
+    edge: "cut",
+  })
+}
+
 test "someone's own decoy is refused if it makes a pair or is a twin, and leaves the rack alone" {
   var rack = rack_of("cat", "dog")
   expect rack.add_own_decoy(bell.cast('b', 't'), 0) fails :decoy_rings(Pair {
