@@ -86,6 +86,19 @@ def takes_hint(tab, press, x, y, start, length=0.05):
       || JSON.stringify(localStorage) !== {json.dumps(saved)}""")
 
 
+def press_again(tab, press, x, y, start):
+    """Returns what goes wrong, if anything, after a press at `start` has opened a rack."""
+    # Stet itself drops a second tap for half a second, by the real clock.
+    time.sleep(0.55)
+    if takes_hint(tab, press, x, y, start + 0.6):
+        return "a second press takes a hint"
+    if takes_hint(tab, press, x + 9, y - 9, start + 0.9, length=0.2):
+        return "a slow third press that slips a little takes a hint"
+    if not takes_hint(tab, press, x, y, start + 1.8):
+        return "a later press takes no hint"
+    return None
+
+
 def try_control(tab, press, index):
     """Returns the control's name and what went wrong, or None if it doesn't open a rack."""
     name, is_link, address, x, y = tab.run(f"""{{
@@ -103,16 +116,26 @@ def try_control(tab, press, index):
     # A solved day that's opened again has no Hint until it's cleared.
     tab.wait_for("document.querySelector('.bell') && !document.querySelector('dialog')", name)
     click(tab, "Clear")
+    return name, press_again(tab, press, x, y, start)
 
-    # Stet itself drops a second tap for half a second, by the real clock.
-    time.sleep(0.55)
-    if takes_hint(tab, press, x, y, start + 0.6):
-        return name, "a second press takes a hint"
-    if takes_hint(tab, press, x + 9, y - 9, start + 0.9, length=0.2):
-        return name, "a slow third press that slips a little takes a hint"
-    if not takes_hint(tab, press, x, y, start + 1.8):
-        return name, "a later press takes no hint"
-    return name, None
+
+def try_screen(tab, press, screen):
+    show(tab, *screen)
+    tried = []
+    for index in range(tab.run(f"{CONTROLS}.length")):
+        show(tab, *screen)
+        tried += filter(None, [try_control(tab, press, index)])
+    assert tried, f"nothing opens a rack from {screen}"
+    return tried
+
+
+def follow_outside_link(tab, press):
+    address = tab.run("location.origin") + "/?bells=nssjba"
+    tab.run("localStorage.clear(); window.isOld = true")
+    tab.call("Page.navigate", url=address, referrer="http://127.0.0.1:1/letter")
+    tab.wait_for("!window.isOld && document.querySelector('.bell') !== null", "nothing is drawn")
+    start = tab.run("performance.timeOrigin") / 1000
+    return "A link in another page", press_again(tab, press, 300, 200, start)
 
 
 def play(tab):
@@ -123,15 +146,11 @@ def play(tab):
         tab.call("Emulation.setTouchEmulationEnabled", enabled=is_phone)
         tab.call("Emulation.setDeviceMetricsOverride",
                  width=width, height=height, deviceScaleFactor=1, mobile=is_phone)
+        tried = [follow_outside_link(tab, press)]
         for screen in SCREENS:
-            show(tab, *screen)
-            tried = []
-            for index in range(tab.run(f"{CONTROLS}.length")):
-                show(tab, *screen)
-                tried += filter(None, [try_control(tab, press, index)])
-            assert tried, f"nothing opens a rack from {screen}"
-            print(f"{press.__name__}: {'; '.join(name for name, _ in tried)}")
-            faults += [f"{name}, {press.__name__}: {fault}" for name, fault in tried if fault]
+            tried += try_screen(tab, press, screen)
+        print(f"{press.__name__}: {'; '.join(name for name, _ in tried)}")
+        faults += [f"{name}, {press.__name__}: {fault}" for name, fault in tried if fault]
     assert not faults, "\n".join(faults)
 
 
