@@ -212,7 +212,8 @@ nothing about whether its words are real.
   on.
 - A chosen hook is forgotten once any bell is hung, even by a hint.
 - A press counts as on the same spot if it's within 20 pixels. Anywhere else, or by a key, Hint works
-  at once. The page can't see a press in another site or app, so it doesn't count one of those.
+  at once. After a link in another page, every spot counts for that second. If the browser doesn't
+  say that a link was followed, as from another app, the page knows of no first press.
 - A held key makes its move once, except for Left, Right and Backspace, which repeat.
 - A link disguises its words and its decoy, but doesn't keep them secret. Nor are the daily racks
   secret from someone who reads the page's code.

@@ -21,7 +21,10 @@ pub fn note_pointer_down(event: PointerEvent) { @down_since_ms = event.time_stam
 // Whether this click began within a second of the one that opened the rack, and on the same spot.
 pub fn is_repeat(click: PointerEvent) -> Bool {
   began_ms = @down_since_ms.take() else click.time_stamp
-  (some(first), some(second)) = (@opening, press_of(click)) else return false
+  second = press_of(click) else return false
+
+  // A link in another page was pressed when this one's clock began, at a spot that can't be known.
+  first = @opening else return began_ms <= longest_gap_ms and not document.referrer.is_empty()
   began_ms - first.time_ms <= longest_gap_ms and distance(first.spot, second.spot) <= widest_slip
 }
 
