@@ -178,3 +178,21 @@ test "the rack that's cast after one with a chosen decoy has the page's own" {
   tab.click("Cast another")
   expect not tab.address().contains("-") and tab.count(css(".bell")) == 6
 }
+
+test "a chosen decoy outranks a link's decoy=false, and its finds are those of a rack with a decoy" {
+  tab = open_tab("/?bells=mjdgqbpvtu-ue&decoy=false")
+  expect loose_bells(tab) == ["OR", "BH", "EN", "DY", "JM", "AE"]
+  type_word(tab, "bread")
+  tab.visit("/?bells=mjdgqbpvtu&decoy=true")
+  expect tab.texts(css(".finds li")) == ["BREAD / HONEY"]
+  tab.visit("/?bells=mjdgqbpvtu&decoy=false")
+  expect tab.texts(css(".finds li")) == []
+}
+
+test "an address's bells outrank its day, which outranks its rack's number" {
+  tab = open_tab("/?rack=5&day=2027-01-04&bells=nssjba")
+  type_word(tab, "cat")
+  expect tab.texts(css(".heading")) == ["From the foundry"] and readings(tab) == "CAT DOG"
+  tab.visit("/?rack=5&day=2027-01-04")
+  expect tab.texts(css(".heading")) == ["Day 1 · Monday 4 January 2027"]
+}

@@ -81,3 +81,11 @@ test "a hint that's asked for at another spot, or by a key, is given at once" {
 
   expect readings(tab) == "W·· D··"
 }
+
+test "so is one that's clicked just after a key has opened the rack" {
+  tab = Device.desktop.solve("/?rack=1")
+  tab.press_in("Next rack", "enter")
+  wait(600ms)
+  tab.click("Hint")
+  expect readings(tab) == "W·· D··"
+}

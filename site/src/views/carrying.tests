@@ -87,6 +87,29 @@ fn move_to(tab: BrowserTab, spot: Spot) {
   tab.point_at(css(".app"), spot.x - page.x, spot.y - page.y)
 }
 
+test "the last hook reaches half its width further, for a drag that overshoots" {
+  (widths_past, expected) = each((0.25, "··C ··D"), (0.75, "··· ···"))
+  tab = open_tab("/?rack=1")
+  tab.resize(1280, 800)
+  last = tab.bounding_box(hook(3))
+  tab.hover("Hang C and D")
+  tab.pointer_down()
+  move_to(tab, Spot { x: last.x + (1.0 + widths_past) * last.width, y: last.y + last.height / 2.0 })
+  expect tab.count(css(".carried")) == 1
+  tab.pointer_up()
+  expect readings(tab) == expected and tab.count(css(".carried")) == 0
+}
+
+test "a bell that's dropped on a reading hangs on the hook above" {
+  tab = open_tab("/?rack=1")
+  tab.resize(1280, 800)
+  tab.hover("Hang C and D")
+  tab.pointer_down()
+  move_to(tab, center_of(tab, css(".edge .tile:nth-child(2)")))
+  tab.pointer_up()
+  expect readings(tab) == "·C· ·D·"
+}
+
 // Picks the bell up by its center, moves it up 50 pixels, and returns where the pointer is.
 fn pick_up(tab: BrowserTab, bell: Str) -> Spot {
   start = center_of(tab, bell)

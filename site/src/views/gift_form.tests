@@ -201,6 +201,14 @@ test "a decoy that a solved row could hold is explained, and gets no link" {
   expect loose_bells(tab).has("RS")
 }
 
+test "so is one that would ring a word twice, unless there's a complaint about the words" {
+  tab = ask_for_decoy("UU", middle: "CAT", edge: "COT")
+  expect complaints(tab) == ["With that decoy, the bells would also ring CUT / CUT. Try another."]
+  expect not tab.is_visible("Link")
+  tab.type("Edge word", "CAT")
+  expect complaints(tab) == ["The two words have to be different."] and not tab.is_visible("Link")
+}
+
 test "the page chooses the decoy if the field is blank" {
   tab = ask_for_decoy(each("", "  "))
   expect address_in(tab) == "/?bells=mjdgqbpvtu&decoy=true&clue="

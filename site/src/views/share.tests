@@ -1,6 +1,6 @@
 import json
 import test_tabs { BrowserTab, css, open_blank_tab, open_tab, wait }
-import ../helpers { QuietSpeaker, clock_at, solve_by_hints, type_word }
+import ../helpers { QuietSpeaker, clock_at, readings, solve_by_hints, type_word }
 import ../rules/diary { Diary }
 import ../sound/speaker { Speaker }
 
@@ -74,6 +74,17 @@ test "the hint that solves a rack is counted" {
   type_word(tab, "gif")
   tab.click("Hint")
   expect shared(tab) == "Two Words From Every Chime 57: 1/1 pairs, 1 hint, streak 1"
+}
+
+test "hints that lead on from a day's first pair to its second aren't counted" {
+  tab = open_tab("/?day=2027-01-04")
+  type_word(tab, "ring")
+  tab.click("Take down the bell on hook 2")
+  tab.click("Hint")
+  expect readings(tab) == "P·NG R·AL"
+  tab.click("Hint")
+  expect readings(tab) == "PING REAL"
+  expect shared(tab) == "Two Words From Every Chime 1: 2/2 pairs, no hints, played late"
 }
 
 // Each match is wholly on the screen, and none covers another.
