@@ -21,7 +21,7 @@ with Speaker = BrowserSpeaker {}
 
 view Page(rack: Int = 0, bells: Text? = none, decoy: Bool = false, clue: Text = "") at "/" {
   if bells is some(code) {
-    <CastRack key={(code, decoy)} code={code} clue={clue} wants_decoy={decoy}/>
+    <CastRack key={(code, decoy)} code={code} decoy_flag={decoy} clue={clue}/>
   } else if router.query("day") is some(written) {
     // A parameter would take an empty day for none, and the page wouldn't say what's wrong with it.
     <DayAt written={written}/>
@@ -94,8 +94,8 @@ view DailyRack(day: Day) {
   </Board>
 }
 
-view CastRack(code: Str, clue: Str, wants_decoy: Bool) {
-  live found = links.puzzle_at(code, clue, wants_decoy)
+view CastRack(code: Str, decoy_flag: Bool, clue: Str) {
+  live found = links.puzzle_at(code, decoy_flag, clue)
 
   if @found is some(puzzle) {
     <Board puzzle={puzzle} heading="From the foundry">

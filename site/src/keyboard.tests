@@ -138,7 +138,7 @@ test "nor is a typed one that has since been turned, moved, or pushed aside by a
 
 test "a word that has two partners gets the one that the rack was cast from" {
   edge = each("wrap", "warp")
-  tab = open_tab("{links.address_of(Pair { middle: "moon", edge }, "", false)}")
+  tab = open_tab("{links.address_of(Pair { middle: "moon", edge }, "", :no_decoy)}")
   expect after(tab, "m o o n") == "MOON {edge.upper_ascii()}"
 }
 

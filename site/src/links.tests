@@ -4,6 +4,7 @@ import ./helpers { QuietSpeaker, loose_bells, readings, solve_by_hints, spell, s
 import ./rules/levels
 import ./rules/progress { Progress }
 import ./sound/speaker { Speaker }
+import ./rules/bell
 
 with test_tabs, Speaker = QuietSpeaker {}
 
@@ -69,7 +70,7 @@ test "the numbered racks can be played from first to last, and then lead to the 
 }
 
 test "hints on a friend's rack of BREAD and HONEY don't use up rack 10" {
-  tab = open_tab("{address_of(Pair { middle: "bread", edge: "honey" }, "", false)}")
+  tab = open_tab("{address_of(Pair { middle: "bread", edge: "honey" }, "", :no_decoy)}")
   solve_by_hints(tab)
   tab.click("Racks")
   expect tab.texts(css(".tally"))[0].starts_with("0 of 24 solved.")
@@ -99,7 +100,7 @@ test "the foundry deals the last rack that's unsolved, and then any but that one
   var solved = Progress()
   for index, idea in ideas {
     if idea != left {
-      solved.note_pair(Puzzle(idea.answer, "", index % 2 == 0), idea.answer)
+      solved.note_pair(Puzzle(idea.answer, "", DecoyChoice.by_page_if(index % 2 == 0)), idea.answer)
     }
   }
 
@@ -138,9 +139,7 @@ test "a link leads nowhere if its decoy isn't two letters" {
 
 test "nor if it's been edited to have a decoy that would make a pair, or a twin" {
   decoy = each(bell.cast('b', 'm'), bell.cast('b', 'h'))
-  tab = open_tab(
-    "{address_of(Pair { middle: "bread", edge: "honey" }, "", true, own_decoy: decoy)}"
-  )
+  tab = open_tab("{address_of(Pair { middle: "bread", edge: "honey" }, "", :own(decoy))}")
   expect tab.has_text(css("main"), "This link doesn't lead to a rack.")
 }
 
@@ -169,7 +168,7 @@ test "they share their hints too" {
   tab.visit(link_with_ss)
   type_word(tab, "bread")
   kept = json.decode<Progress>(tab.stored(:local, "progress") else "")
-  expect kept.standing(Puzzle(Pair { middle: "bread", edge: "honey" }, "", true)) == :solved
+  expect kept.standing(Puzzle(Pair { middle: "bread", edge: "honey" }, "", :by_page)) == :solved
 }
 
 test "the rack that's cast after one with a chosen decoy has the page's own" {

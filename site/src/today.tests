@@ -105,7 +105,7 @@ test "a rack that comes round again has no finds, from its first day or from a l
   first = tab.texts(css("h2, .bell"))
   type_word(tab, "ring")
   expect tab.texts(css(".finds li")) == ["RING / PEAL", "?"]
-  tab.visit("{links.address_of(Pair { middle: "ring", edge: "peal" }, "", false)}")
+  tab.visit("{links.address_of(Pair { middle: "ring", edge: "peal" }, "", :no_decoy)}")
   expect tab.texts(css(".finds li")) == []
   solve_by_hints(tab)
   tab.visit("/?day=2028-01-03")

@@ -2,7 +2,7 @@
 // paragraph for each week, from Monday to Sunday.
 import ./days { Day }
 import ./pair { Pair }
-import ./puzzle { Puzzle }
+import ./puzzle { DecoyChoice, Puzzle }
 
 const rack_count = 364
 
@@ -25,17 +25,17 @@ fn line_for(day: Day) -> Line { lines[(day - 1) % rack_count] }
 pub fn puzzle_for(day: Day) -> Puzzle {
   claim result.source == :daily(day)
   claim result.rack.answer == line_for(day).answer and result.clue == line_for(day).clue
-  claim if not days.weekday(day).has_decoy { result.rack.decoy is none }
+  claim if days.weekday(day).decoy == :no_decoy { result.rack.decoy is none }
 
-  Puzzle { ..cast(day, days.weekday(day).has_decoy), source: :daily(day) }
+  Puzzle { ..cast(day, days.weekday(day).decoy), source: :daily(day) }
 }
 
 // A decoy makes no additional pair, so this does without it.
-pub fn pair_count(day: Day) -> Int { cast(day, false).rack.pairs().size }
+pub fn pair_count(day: Day) -> Int { cast(day, :no_decoy).rack.pairs().size }
 
-fn cast(day: Day, wants_decoy: Bool) -> Puzzle {
+fn cast(day: Day, decoy: DecoyChoice) -> Puzzle {
   line = line_for(day)
-  Puzzle(line.answer, line.clue, wants_decoy) catch _ { panic("day {day}'s words can't be cast") }
+  Puzzle(line.answer, line.clue, decoy) catch _ { panic("day {day}'s words can't be cast") }
 }
 
 // The racks come round again, with the same bells in the same order.

@@ -31,7 +31,7 @@ test "no rack rings the words of another, of a numbered rack or of one that the 
   }
 
   for day in every_day() {
-    for pair in cast(day, false).rack.pairs() {
+    for pair in cast(day, :no_decoy).rack.pairs() {
       expect not taken.has(pair) and not taken.has(pair.turned())
       taken.add(pair)
     }

@@ -1,5 +1,6 @@
 // The days of the daily rack: their numbers, their dates and their places in the week.
 import time { Date }
+import ./puzzle { DecoyChoice }
 
 // Monday 4 January 2027 is day 1. This counts from 1970, as a Date's `day_number` does.
 const day_zero = 20_821
@@ -20,14 +21,14 @@ pub fn date_of(day: Day) -> Date {
   Date.from_day_number(day + day_zero)
 }
 
-pub table Weekday | title: Str  | has_decoy: Bool {
-  monday          | "Monday"    | false
-  tuesday         | "Tuesday"   | true
-  wednesday       | "Wednesday" | false
-  thursday        | "Thursday"  | true
-  friday          | "Friday"    | false
-  saturday        | "Saturday"  | true
-  sunday          | "Sunday"    | true
+pub table Weekday | title: Str  | decoy: DecoyChoice {
+  monday          | "Monday"    | :no_decoy
+  tuesday         | "Tuesday"   | :by_page
+  wednesday       | "Wednesday" | :no_decoy
+  thursday        | "Thursday"  | :by_page
+  friday          | "Friday"    | :no_decoy
+  saturday        | "Saturday"  | :by_page
+  sunday          | "Sunday"    | :by_page
 }
 
 pub fn weekday(day: Day) -> Weekday { Weekday.all[(day - 1) % 7] }

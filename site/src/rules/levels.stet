@@ -1,12 +1,12 @@
 // The numbered racks, in four halls. Decoys begin in the third.
 import ./pair { Pair }
-import ./puzzle { Puzzle }
+import ./puzzle { DecoyChoice, Puzzle }
 
-pub table Hall | title: Str       | about: Str                     | has_decoys: Bool {
-  courtyard    | "The Courtyard"  | "Three bells, then four"       | false
-  garden       | "The Garden"     | "Four bells, then five"        | false
-  workshop     | "The Workshop"   | "One bell doesn't belong"      | true
-  great_hall   | "The Great Hall" | "Up to six bells, and a decoy" | true
+pub table Hall | title: Str       | about: Str                     | decoy: DecoyChoice {
+  courtyard    | "The Courtyard"  | "Three bells, then four"       | :no_decoy
+  garden       | "The Garden"     | "Four bells, then five"        | :no_decoy
+  workshop     | "The Workshop"   | "One bell doesn't belong"      | :by_page
+  great_hall   | "The Great Hall" | "Up to six bells, and a decoy" | :by_page
 }
 
 pub data Level { key number: Int, hall: Hall, puzzle: Puzzle } where puzzle.source == :numbered
@@ -46,7 +46,7 @@ pub const all = numbered()
 fn numbered() -> List<Level> {
   var levels = List<Level>()
   for index, (hall, middle, edge, clue) in racks {
-    var puzzle = Puzzle(Pair { middle, edge }, clue, hall.has_decoys)
+    var puzzle = Puzzle(Pair { middle, edge }, clue, hall.decoy)
     puzzle.source = :numbered
     levels.push(Level { number: index + 1, hall, puzzle })
   }

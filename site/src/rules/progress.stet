@@ -1,9 +1,8 @@
 // What the player has found so far. This is saved in the browser.
 import json { Json }
-import ./bell { Bell }
 import ./levels { Level }
 import ./pair { Pair }
-import ./puzzle { Puzzle, name_of }
+import ./puzzle { DecoyChoice, Puzzle, name_of }
 
 part proofs/progress
 

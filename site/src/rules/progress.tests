@@ -1,4 +1,4 @@
-const warm_cold = Puzzle(Pair { middle: "warm", edge: "cold" }, "", false)
+const warm_cold = Puzzle(Pair { middle: "warm", edge: "cold" }, "", :no_decoy)
 
 test "a pair counts once, whichever way round it's found" {
   var progress = Progress()
@@ -8,7 +8,7 @@ test "a pair counts once, whichever way round it's found" {
   }
 
   expect progress.found(warm_cold) == [calm_word, warm_cold.rack.answer]
-  expect progress.found(Puzzle(warm_cold.rack.answer, "", true)) == []
+  expect progress.found(Puzzle(warm_cold.rack.answer, "", :by_page)) == []
 }
 
 test "a hint counts only if it came before the first pair" {
@@ -46,13 +46,13 @@ test "racks that share a word don't share their finds" {
   var progress = Progress()
   progress.note_pair(warm_cold, warm_cold.rack.answer)
   other = each(Pair { middle: "warm", edge: "cool" }, Pair { middle: "cool", edge: "cold" })
-  expect progress.standing(Puzzle(other, "", false)) == :unsolved
+  expect progress.standing(Puzzle(other, "", :no_decoy)) == :unsolved
 }
 
 test "a numbered rack and a link with its words keep their finds and hints apart" {
   numbered = levels.all[each(0..24)].puzzle
   answer = numbered.rack.answer
-  linked = Puzzle(each(answer, answer.turned()), numbered.clue, each(false, true))
+  linked = Puzzle(each(answer, answer.turned()), numbered.clue, each(:no_decoy, :by_page))
   for (first, second) in [(linked, numbered), (numbered, linked)] {
     var progress = Progress()
     progress.note_hint(first)
@@ -64,17 +64,17 @@ test "a numbered rack and a link with its words keep their finds and hints apart
 }
 
 test "a link keeps the finds that it saved earlier, unless they're a numbered rack's" {
-  (middle, edge, has_decoy, name, is_kept) = each(
-    ("moon", "wrap", false, "moon-wrap", true),
-    ("dog", "cat", false, "dog-cat", true),
-    ("cat", "dog", true, "cat-dog-decoy", true),
-    ("old", "new", false, "old-new", true),
-    ("cat", "dog", false, "cat-dog", false),
-    ("old", "new", true, "old-new-decoy", false),
+  (middle, edge, decoy, name, is_kept) = each(
+    ("moon", "wrap", DecoyChoice.no_decoy, "moon-wrap", true),
+    ("dog", "cat", DecoyChoice.no_decoy, "dog-cat", true),
+    ("cat", "dog", DecoyChoice.by_page, "cat-dog-decoy", true),
+    ("old", "new", DecoyChoice.no_decoy, "old-new", true),
+    ("cat", "dog", DecoyChoice.no_decoy, "cat-dog", false),
+    ("old", "new", DecoyChoice.by_page, "old-new-decoy", false),
   )
   answer = Pair { middle, edge }
   progress =
     json.decode<Progress>(`{"records":{"` + name + `":{"found":[` + json.encode(answer) + `]}}}`)
-  expect progress.has_found(Puzzle(answer, "", has_decoy), answer) == is_kept
+  expect progress.has_found(Puzzle(answer, "", decoy), answer) == is_kept
   expect progress.unsolved_levels().size == if is_kept { 24 } else { 23 }
 }

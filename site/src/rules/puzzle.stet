@@ -10,34 +10,40 @@ pub type Source = link | numbered | daily(Day)
 
 pub data Puzzle { rack: Rack, clue: Text, source: Source = :link }
 
-// The jumble and the decoy come from the words, so everyone gets the same rack, every time.
-pub fn Puzzle.new(answer: Pair, clue: Str, wants_decoy: Bool) -> Puzzle {
-  claim never panics
-  claim succeeds == rack.is_answer(answer)
-  claim if succeeds { result.rack.answer == answer and result.clue == clue }
-  claim if succeeds { result.source == :link }
-  claim if succeeds and not wants_decoy { result.rack.decoy is none }
+// A rack is asked for with no decoy, with one that the page chooses, or with its maker's own.
+pub type DecoyChoice = no_decoy | by_page | own(Bell)
 
-  var rng = seeded_by(answer.middle + answer.edge)
-  var made = rack.cast(answer, edit rng)
-  if wants_decoy { made.add_decoy(edit rng) }
-  Puzzle { rack: made, clue }
+// A tick or a flag can only ask for the page's.
+pub fn DecoyChoice.by_page_if(is_wanted: Bool) -> DecoyChoice {
+  if is_wanted { :by_page } else { :no_decoy }
 }
 
-// The same puzzle with a decoy that someone chose, whose place comes from the words and its
-// letters.
-pub fn Puzzle.with_own_decoy(self, decoy: Bell) -> Puzzle {
-  require @rack.decoy is none
-  claim if succeeds {
-    result.rack.decoy is some(id) and result.rack.bells[id] == decoy
+// The jumble and the decoy come from the words, and the place of a maker's own decoy from its
+// letters too, so everyone gets the same rack, every time.
+pub fn Puzzle.new(answer: Pair, clue: Str, decoy: DecoyChoice) -> Puzzle {
+  claim never panics
+  claim (succeeds or fails :decoy_is_twin or fails :decoy_rings(_)) == rack.is_answer(answer)
+  claim if decoy is not :own(_) { succeeds == rack.is_answer(answer) }
+  claim if succeeds { result.rack.answer == answer and result.clue == clue }
+  claim if succeeds { result.source == :link }
+  claim if succeeds and decoy == :no_decoy { result.rack.decoy is none }
+  claim if succeeds and decoy is :own(chosen) {
+    result.rack.decoy is some(id) and result.rack.bells[id] == chosen
   }
 
-  claim if succeeds { result.rack.answer == @rack.answer and result.clue == @clue }
-  claim if succeeds { result.source == @source }
+  letters = answer.middle + answer.edge
+  var rng = seeded_by(letters)
+  var made = rack.cast(answer, edit rng)
+  match decoy {
+    :no_decoy => {}
+    :by_page => made.add_decoy(edit rng)
+    :own(chosen) => {
+      var placing = seeded_by(letters + chosen.letters())
+      made.add_own_decoy(chosen, placing.below(made.bells.size + 1))
+    }
+  }
 
-  var made = @rack, rng = seeded_by(@rack.answer.middle + @rack.answer.edge + decoy.letters())
-  made.add_own_decoy(decoy, rng.below(made.bells.size + 1))
-  Puzzle { ..self, rack: made }
+  Puzzle { rack: made, clue }
 }
 
 fn seeded_by(letters: Str) -> Rng {

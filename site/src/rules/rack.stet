@@ -12,7 +12,6 @@ pub type Refusal =
   | different_lengths
   | same_word
   | unlisted(word: Text)
-  | decoy_not_two_letters
   | decoy_is_twin
   | decoy_rings(pair: Pair)
 
@@ -101,21 +100,29 @@ pub fn Rack.pairs(self) -> List<Pair> {
   candidates.filter(pair => pair.middle <= pair.edge and fitting.find_way(@bells, pair) is not none)
 }
 
-// Casts a bell for each position in the two words, and jumbles them.
-pub fn cast(answer: Pair, edit rng: Rng) -> Rack {
+// Refuses two words that can't be a rack's answer, and otherwise returns their length.
+pub fn check_answer(answer: Pair) -> Length {
   claim succeeds == is_answer(answer)
-  claim if succeeds { result.answer == answer and result.decoy is none }
+  claim if succeeds { result == answer.middle.size }
 
   if not words.is_all_letters(answer.middle) or not words.is_all_letters(answer.edge) {
     fail Refusal.not_letters
   }
 
-  hook_count = Length.of(answer.middle.size) else fail Refusal.wrong_length
-  if answer.edge.size != hook_count { fail Refusal.different_lengths }
+  length = Length.of(answer.middle.size) else fail Refusal.wrong_length
+  if answer.edge.size != length { fail Refusal.different_lengths }
   if answer.middle == answer.edge { fail Refusal.same_word }
   if not words.has(answer.middle) { fail Refusal.unlisted(answer.middle) }
   if not words.has(answer.edge) { fail Refusal.unlisted(answer.edge) }
+  length
+}
 
+// Casts a bell for each position in the two words, and jumbles them.
+pub fn cast(answer: Pair, edit rng: Rng) -> Rack {
+  claim succeeds == is_answer(answer)
+  claim if succeeds { result.answer == answer and result.decoy is none }
+
+  hook_count = check_answer(answer)
   var bells = answer.bells()
   rng.shuffle(edit bells)
 

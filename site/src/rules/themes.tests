@@ -1,4 +1,4 @@
-import ./puzzle { Puzzle }
+import ./puzzle { DecoyChoice, Puzzle }
 
 test "every word in a family is in the word list" {
   for theme in Theme.all {
@@ -26,7 +26,7 @@ test "no idea needs a bell that has one letter twice" {
 test "after any random racks, a numbered one is still unsolved, and its star can still be won" {
   var progress = Progress()
   for idea in ideas_besides(Pair { middle: "wet", edge: "dry" }, 5) {
-    dealt = Puzzle(idea.answer, idea.clue, false)
+    dealt = Puzzle(idea.answer, idea.clue, :no_decoy)
     progress.note_hint(dealt)
     progress.note_pair(dealt, idea.answer)
   }
@@ -51,7 +51,8 @@ test "the foundry passes over just the racks that were solved, however they were
   var progress = Progress(), unsolved = copy others
   for visit in visits {
     answer = others[visit.n % others.size].answer
-    dealt = Puzzle(if visit.is_turned { answer.turned() } else { answer }, "", visit.has_decoy)
+    decoy = DecoyChoice.by_page_if(visit.has_decoy)
+    dealt = Puzzle(if visit.is_turned { answer.turned() } else { answer }, "", decoy)
     if visit.takes_hint { progress.note_hint(dealt) }
     if visit.solves {
       // Any of its pairs solves a rack.
@@ -68,7 +69,7 @@ test "when there's no other left, it may deal any but the current one, even if t
   others = ideas_besides(played, 3)
   var progress = Progress()
   for idea in others {
-    progress.note_pair(Puzzle(idea.answer, "", false), idea.answer)
+    progress.note_pair(Puzzle(idea.answer, "", :no_decoy), idea.answer)
   }
 
   expect ideas_to_deal(progress, played, 3) == others

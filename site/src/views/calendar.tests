@@ -132,7 +132,7 @@ test "before day 1, the calendar says when it is" with Clock = clock_at("2026-12
 
 test "day 365 can win its star and be on time after day 1, and a friend's rack of its words"
     with Clock = clock_at("2028-01-03T09:00:00Z") {
-  link = links.address_of(daily.puzzle_for(1).rack.answer, "", false)
+  link = links.address_of(daily.puzzle_for(1).rack.answer, "", :no_decoy)
   tab = open_tab("/")
   for address in ["/?day=2027-01-04", "{link}"] {
     tab.visit(address)

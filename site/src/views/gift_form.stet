@@ -6,20 +6,27 @@ import ../links
 import ../presses
 import ../rules/bell
 import ../rules/pair { Pair }
-import ../rules/puzzle { Puzzle }
+import ../rules/puzzle { DecoyChoice, Puzzle }
 import ../rules/rack { Rack, Refusal }
 import ../rules/words
 import ./wording
 
-type Outcome = cast(Rack) | refused(Refusal)
+type Outcome = cast(Rack, DecoyChoice) | refused(Refusal) | decoy_not_two_letters
 
 data Draft {
   middle: Text = "",
   edge: Text = "",
   clue: Text = "",
-  wants_decoy: Bool = false,
+  is_decoy_ticked: Bool = false,
   decoy_letters: Text = "",
   has_asked: Bool = false,
+}
+
+// There's none if the box is ticked and its field holds something other than two letters.
+fn Draft.decoy_choice(self) -> DecoyChoice? {
+  if not @is_decoy_ticked { return :no_decoy }
+  letters = tidied(@decoy_letters)
+  if letters.is_empty() { :by_page } else { :own(try bell.parse(letters)) }
 }
 
 // This is outside the view, so that closing the foundry doesn't lose what's been written.
@@ -31,10 +38,10 @@ pub view GiftForm(on.leave) {
     edge: @draft.edge.trim().lower_ascii(),
   }
 
-  live decoy_letters = if @draft.wants_decoy { tidied(@draft.decoy_letters) } else { "" }
+  live decoy = @draft.decoy_choice()
 
   // Once it has been asked for, the link follows the fields, so it's never out of date.
-  live outcome = try_casting(@answer, @draft.wants_decoy, @decoy_letters)
+  live outcome = try_casting(@answer, @decoy)
 
   <form on.submit={@draft.has_asked = true}>
     <div class="words">
@@ -44,27 +51,23 @@ pub view GiftForm(on.leave) {
     <label>
       "Clue (optional)" <input maxlength={links.longest_clue} value={edit @draft.clue}/>
     </label>
-    <div class="row" class.with-letters={@draft.wants_decoy}>
-      <label><input type="checkbox" checked={edit @draft.wants_decoy}/>"Slip in a decoy"</label>
-      if @draft.wants_decoy {
+    <div class="row" class.with-letters={@draft.is_decoy_ticked}>
+      <label><input type="checkbox" checked={edit @draft.is_decoy_ticked}/>"Slip in a decoy"</label>
+      if @draft.is_decoy_ticked {
         <LettersField label="Decoy letters (optional)" letters={edit @draft.decoy_letters}/>
       }
       <button class="end">"Make the link"</button>
     </div>
     if @draft.has_asked {
       match @outcome {
-        :refused(refusal) => <p class="alert warning" role="alert">{explain(refusal)}</p>
-        :cast(made) => {
-          address = links.address_of(
-            @answer,
-            @draft.clue.trim(),
-            @draft.wants_decoy,
-            own_decoy: bell.parse(@decoy_letters),
-          )
+        :refused(refusal) => <Complaint text={explain(refusal)}/>
+        :decoy_not_two_letters => <Complaint text="A decoy needs two letters, A to Z."/>
+        :cast(made, decoy) => {
+          address = links.address_of(@answer, @draft.clue.trim(), decoy)
           <Gift
             key="{address}"
             address={address}
-            summary={summary(made, @draft.wants_decoy)}
+            summary={summary(made, decoy)}
             on.leave={on.leave()}
           />
         }
@@ -72,6 +75,8 @@ pub view GiftForm(on.leave) {
     }
   </form>
 }
+
+view Complaint(text: Str) { <p class="alert warning" role="alert">{text}</p> }
 
 view LettersField(label: Str, edit letters: Text) {
   <label>
@@ -130,22 +135,17 @@ fn tidied(typed: Str) -> Text {
   kept.lower_ascii()
 }
 
-fn try_casting(answer: Pair, wants_decoy: Bool, decoy_letters: Str) -> Outcome {
-  puzzle = cast(answer, wants_decoy, decoy_letters) catch refusal { return :refused(refusal) }
-  :cast(puzzle.rack)
-}
-
-fn cast(answer: Pair, wants_decoy: Bool, decoy_letters: Str) -> Puzzle {
-  if decoy_letters.is_empty() { return Puzzle(answer, "", wants_decoy) }
-
+fn try_casting(answer: Pair, choice: DecoyChoice?) -> Outcome {
   // A complaint about the words comes first.
-  plain = Puzzle(answer, "", false)
-  plain.with_own_decoy(bell.parse(decoy_letters) else fail Refusal.decoy_not_two_letters)
+  _ = rack.check_answer(answer) catch refusal { return :refused(refusal) }
+  decoy = choice else return :decoy_not_two_letters
+  puzzle = Puzzle(answer, "", decoy) catch refusal { return :refused(refusal) }
+  :cast(puzzle.rack, decoy)
 }
 
-fn summary(made: Rack, wanted_decoy: Bool) -> Text {
+fn summary(made: Rack, asked_for: DecoyChoice) -> Text {
   pairs = "These bells ring {made.pairs().size.with_noun("pair", "pairs")} of words."
-  if wanted_decoy and made.decoy is none {
+  if asked_for == :by_page and made.decoy is none {
     "{pairs} No decoy passed the check, so there's none."
   } else {
     pairs
@@ -159,7 +159,6 @@ fn explain(refusal: Refusal) -> Text {
     :different_lengths => "The two words have to be the same length."
     :same_word => "The two words have to be different."
     :unlisted(word) => "{word.upper_ascii()} isn't in the word list."
-    :decoy_not_two_letters => "A decoy needs two letters, A to Z."
     :decoy_is_twin => "One of the real bells has those two letters. Try another decoy."
     :decoy_rings(pair) =>
       "With that decoy, the bells would also ring {wording.pair_name(pair)}. Try another."

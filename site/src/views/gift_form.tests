@@ -83,8 +83,8 @@ test "trying the open rack again with a decoy starts it afresh" {
 }
 
 test "the form owns up if a decoy was asked for and none was added" {
-  plain = Puzzle(Pair { middle: "cat", edge: "dog" }, "", false).rack
-  expect summary(plain, true)
+  plain = Puzzle(Pair { middle: "cat", edge: "dog" }, "", :no_decoy).rack
+  expect summary(plain, :by_page)
     == "These bells ring 1 pair of words. No decoy passed the check, so there's none."
 }
 

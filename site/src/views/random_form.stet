@@ -8,9 +8,9 @@ const lengths: List<Length> = [3, 4, 5, 6]
 
 pub view RandomForm(current: Puzzle) {
   var length: Length = current.rack.hook_count
-  var wants_decoy = current.rack.decoy is not none
+  var is_decoy_ticked = current.rack.decoy is not none
 
-  <form on.submit={links.go_to_random_rack(@length, @wants_decoy, current)}>
+  <form on.submit={links.go_to_random_rack(@length, @is_decoy_ticked, current)}>
     <div class="row">
       <div class="segmented" role="group" aria-label="Letters in each word">
         for choice in lengths {
@@ -27,7 +27,7 @@ pub view RandomForm(current: Puzzle) {
       "letters in each word"
     </div>
     <div class="row">
-      <label><input type="checkbox" checked={edit @wants_decoy}/>"Add a decoy"</label>
+      <label><input type="checkbox" checked={edit @is_decoy_ticked}/>"Add a decoy"</label>
       <button class="primary end" on.click={presses.note_opening(event)}>"Surprise me"</button>
     </div>
   </form>

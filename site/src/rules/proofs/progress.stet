@@ -6,8 +6,7 @@ pub fn play_link(
   edit progress: Progress,
   answer: Pair,
   clue: Str,
-  wants_decoy: Bool,
-  own_decoy: Bell?,
+  decoy: DecoyChoice,
   find: Pair?,
   level: Level,
 ) {
@@ -15,10 +14,6 @@ pub fn play_link(
     progress.record(level.puzzle) == (old progress).record(level.puzzle)
   }
 
-  puzzle = match own_decoy {
-    some(decoy) => Puzzle(answer, clue, false).with_own_decoy(decoy)
-    none => Puzzle(answer, clue, wants_decoy)
-  }
-
+  puzzle = Puzzle(answer, clue, decoy)
   if find is some(pair) { progress.note_pair(puzzle, pair) } else { progress.note_hint(puzzle) }
 }
