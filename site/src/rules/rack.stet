@@ -140,23 +140,18 @@ pub fn Rack.add_own_decoy(edit self, decoy: Bell, at: Int) {
   claim if succeeds { @decoy == at and @bells == wanted } else { identical(self, old self) }
   claim @answer == old @answer and @hook_count == old @hook_count
 
-  var bells = @bells
-  bells.insert(at, decoy)
-  proof fitting.rings_with_one_more(@bells, at, decoy, @answer)
+  bells = @bells_with(decoy, at)
   if @answer.has_place_for(decoy) { fail Refusal.decoy_is_twin }
-  for pair in search.candidates(bells, words.of_length(@hook_count)) {
-    if pair.has_place_for(decoy) and fitting.find_way(bells, pair) is not none {
-      fail Refusal.decoy_rings(pair)
-    }
+  for pair in suspects(decoy, bells, words.of_length(@hook_count)) {
+    if fitting.find_way(bells, pair) is not none { fail Refusal.decoy_rings(pair) }
   }
 
-  @bells = bells
-  @decoy = at
+  @insert_decoy(decoy, at)
 }
 
-// Puts one more bell among the others, unless that might make another pair of words. This turns
-// down some that `add_own_decoy` takes, and must go on doing so, or links and days would change
-// decoys.
+// Puts one of the page's bells among the others. Unlike `add_own_decoy`, this refuses it for any
+// suspect at all, even one that can't be hung. It must go on doing so, or links and days would
+// change decoys.
 pub fn Rack.offer_decoy(edit self, decoy: Bell, at: Int) -> Bool {
   require @decoy is none, 0 <= at <= @bells.size
   spec before = old @bells
@@ -167,14 +162,43 @@ pub fn Rack.offer_decoy(edit self, decoy: Bell, at: Int) -> Bool {
   claim if not result { identical(self, old self) }
   claim @answer == old @answer and @hook_count == old @hook_count
 
+  bells = @bells_with(decoy, at)
+  if not suspects(decoy, bells, words.of_length(@hook_count)).is_empty() { return false }
+  @insert_decoy(decoy, at)
+  true
+}
+
+// The pairs with a place for the decoy that these bells might ring. Some may need a bell in two
+// places at once, and so can't be hung.
+fn suspects(decoy: Bell, bells: [Bell], listed: [Text]) -> List<Pair> {
+  claim every pair in result {
+    listed.has(pair.middle)
+      and listed.has(pair.edge)
+      and pair.middle.size == pair.edge.size
+      and pair.has_place_for(decoy)
+  }
+
+  claim if result.all(pair => not can_ring(bells, pair)) { has_no_place(decoy, bells, listed) }
+
+  search.candidates(bells, listed).filter(pair => pair.has_place_for(decoy))
+}
+
+fn Rack.bells_with(self, decoy: Bell, at: Int) -> List<Bell> {
+  require 0 <= at <= @bells.size
+  claim result == @bells[..at] + [decoy] + @bells[at..] and can_ring(result, @answer)
+
   var bells = @bells
   bells.insert(at, decoy)
-  candidates = search.candidates(bells, words.of_length(@hook_count))
-  if candidates.any(pair => pair.has_place_for(decoy)) { return false }
   proof fitting.rings_with_one_more(@bells, at, decoy, @answer)
-  @bells = bells
+  bells
+}
+
+fn Rack.insert_decoy(edit self, decoy: Bell, at: Int) {
+  proved require @decoy is none, 0 <= at <= @bells.size
+  proved require has_no_place(decoy, @bells_with(decoy, at), words.of_length(@hook_count))
+
+  @bells = @bells_with(decoy, at)
   @decoy = at
-  true
 }
 
 const common_letters = "aeioustrnldhmpcbgw"
