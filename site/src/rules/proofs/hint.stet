@@ -43,7 +43,7 @@ spec fn marks(row: Row, goal: Pair) -> [Bool] {
   claim every hook, mark in result { mark == is_right(row, goal, hook) }
   claim result.count(mark => mark) == count_right(row, goal)
 
-  hooks(row).map(hook => is_right(row, goal, hook))
+  hook_numbers(row).map(hook => is_right(row, goal, hook))
 }
 
 proof fn count_grows(before: [Bool], after: [Bool]) {
