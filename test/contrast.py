@@ -7,8 +7,7 @@ import json
 import sys
 
 sys.dont_write_bytecode = True
-from device import click, hold_clock, visit
-from speaker import listen_to_rack
+from support.chromium import open_tab
 
 # Contrast is as WCAG defines it. What's behind a thing is taken to be the median of its box.
 READ_PIXELS = """async (picture, boxes) => {
@@ -70,7 +69,7 @@ def faults_of_sound_and_hooks(tab):
         if sound["contrast"] < guide["contrast"]:
             yield f"Sound, {state}, has a contrast of {sound['contrast']}"
         inks.append(sound["ink"])
-        click(tab, "Sound")
+        tab.click("Sound")
     if inks[0] == inks[1]:
         yield "Sound looks the same on and off"
 
@@ -81,7 +80,7 @@ def faults_of_sound_and_hooks(tab):
             yield f"hook {chosen + 1} is next, and has a contrast of {hook['contrast']}"
         if any(hook["ink"] < 2 * other["ink"] for other in others):
             yield f"hook {chosen + 1} is next, and is no bolder than the others"
-        click(tab, f"Use hook {(chosen + 1) % 3 + 1} next")
+        tab.click(f"Use hook {(chosen + 1) % 3 + 1} next")
 
     before = look_at(tab, ".hook")[1]
     tab.run("document.querySelectorAll('.hook')[1].classList.add('target')")
@@ -92,16 +91,16 @@ def faults_of_sound_and_hooks(tab):
 def screens(tab):
     """Shows each screen in turn, with its buttons on, off, current and disabled."""
     for address, word in [("/?rack=14", "gold"), ("/?day=2027-03-01", "gift")]:
-        visit(tab, address)
+        tab.visit(address)
         for letters in ["", word]:
             tab.press(*letters)
             yield
             for dialog in ["Daily", "Racks", "Foundry", "How to play"]:
-                click(tab, dialog)
+                tab.click(dialog)
                 yield
-                click(tab, "Close")
-            click(tab, "Sound")
-    visit(tab, "/?bells=lost")
+                tab.click("Close")
+            tab.click("Sound")
+    tab.visit("/?bells=lost")
     yield
 
 
@@ -116,7 +115,9 @@ def faint_controls(tab):
 
 
 def play(tab):
-    hold_clock(tab, "2027-03-01T12:00Z")
+    tab.call("Page.setBypassCSP", enabled=True)  # A picture is read back from a data address.
+    tab.hold_clock("2027-03-01T12:00Z")
+    tab.visit("/?rack=1")
     tab.call("Emulation.setDeviceMetricsOverride",
              width=1000, height=800, deviceScaleFactor=2, mobile=False)
     faults = []
@@ -125,10 +126,11 @@ def play(tab):
         tab.call("Emulation.setEmulatedMedia",
                  features=[{"name": name, "value": value} for name, value in features.items()])
         tab.run("localStorage.clear()")
-        visit(tab, "/?rack=1")
+        tab.visit("/?rack=1")
         found = [*faults_of_sound_and_hooks(tab), *faint_controls(tab)]
         faults += [f"{theme}: {fault}" for fault in found]
     assert not faults, "\n".join(faults)
 
 
-listen_to_rack(1, play)
+with open_tab() as tab:
+    play(tab)

@@ -7,24 +7,11 @@ import json
 import sys
 
 sys.dont_write_bytecode = True
-from speaker import listen_to_rack
+from support.chromium import open_tab
 
 
 def set_clock(tab, moment):
     tab.run(f"Date.now = () => Date.parse('{moment}')")
-
-
-def hold_clock(tab, moment):
-    """Sets the clock of every page that's loaded from now on."""
-    tab.call("Emulation.setTimezoneOverride", timezoneId="UTC")
-    tab.call("Page.addScriptToEvaluateOnNewDocument",
-             source=f"Date.now = () => Date.parse('{moment}')")
-
-
-def visit(tab, address):
-    tab.run("window.isOld = true")
-    tab.call("Page.navigate", url=tab.run("location.origin") + address)
-    tab.wait_for("!window.isOld && document.querySelector('main') !== null", "nothing is drawn")
 
 
 def expect_texts(tab, selector, expected):
@@ -33,15 +20,10 @@ def expect_texts(tab, selector, expected):
     tab.wait_for(same, f"{selector} never shows {expected}")
 
 
-def click(tab, label):
-    tab.run(f"""[...document.querySelectorAll('a, button')]
-      .find(it => (it.ariaLabel ?? it.textContent.trim()) === {json.dumps(label)}).click()""")
-
-
 def solve_today(tab, number, word):
-    click(tab, "Daily")
+    tab.click("Daily")
     tab.wait_for(f"document.querySelector('.today')?.textContent === '{number}'", "it's not today")
-    click(tab, "Today's rack")
+    tab.click("Today's rack")
     tab.wait_for(f"location.search === '?day=2027-03-0{number}'", "today's rack doesn't open")
     expect_texts(tab, "dialog, .hung", [])
     tab.press(*word)
@@ -49,6 +31,7 @@ def solve_today(tab, number, word):
 
 
 def play(tab):
+    tab.visit("/?rack=1")
     tab.call("Emulation.setTimezoneOverride", timezoneId="America/New_York")
     set_clock(tab, "2027-03-01T20:00Z")
     solve_today(tab, 1, "gift")
@@ -56,10 +39,10 @@ def play(tab):
     print("If copying is refused, Share shows its two lines.")
     tab.run("navigator.clipboard.writeText = () => Promise.reject(new DOMException('Denied'))")
     tab.run("document.execCommand = () => false")
-    click(tab, "Share")
+    tab.click("Share")
     result = "Two Words From Every Chime 57: 1/1 pairs, no hints, streak 1"
     expect_texts(tab, "dialog textarea", [f"{result}\n{tab.run('location.href')}"])
-    click(tab, "Close")
+    tab.click("Close")
 
     print("Today follows the device into another zone.")
     tab.call("Emulation.setTimezoneOverride", timezoneId="Asia/Tokyo")
@@ -69,9 +52,9 @@ def play(tab):
     print("When the date goes back, the open day closes, and nothing that's saved is lost.")
     set_clock(tab, "2027-03-01T09:00Z")
     expect_texts(tab, "h1, h2, .bell", ["There are no bells here"])
-    click(tab, "Play today's rack")
+    tab.click("Play today's rack")
     expect_texts(tab, ".finds li", ["GIFT / WRAP"])
-    click(tab, "Daily")
+    tab.click("Daily")
     expect_texts(tab, ".streak, .best", ["1", "2"])
     set_clock(tab, "2027-03-02T09:00Z")
     expect_texts(tab, ".streak, .best", ["2", "2"])
@@ -85,5 +68,5 @@ def play(tab):
     expect_texts(tab, ".hung", [])
 
 
-if __name__ == "__main__":
-    listen_to_rack(1, play)
+with open_tab() as tab:
+    play(tab)

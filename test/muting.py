@@ -3,7 +3,8 @@
 import sys
 
 sys.dont_write_bytecode = True
-from speaker import AUDIBLE, listen_to_rack, peak
+from support.chromium import open_tab
+from support.microphone import AUDIBLE, listen_to_rack, peak
 
 # Far below what anyone can hear, so that a faint echo counts as sound.
 NOTHING = 0.00001
@@ -89,4 +90,6 @@ def play(tab):
     mute_in_every_way(tab)
 
 
-listen_to_rack(16, play)
+with open_tab() as tab:
+    listen_to_rack(tab, 16)
+    play(tab)

@@ -8,8 +8,7 @@ import sys
 import time
 
 sys.dont_write_bytecode = True
-from device import click, hold_clock, visit
-from speaker import listen_to_rack
+from support.chromium import open_tab
 
 # Each screen's address, the word that solves it, and the buttons that lead on from there.
 SCREENS = [
@@ -44,11 +43,11 @@ def settle(tab):
 
 def show(tab, address, word, buttons):
     tab.run("localStorage.clear()")
-    visit(tab, address)
+    tab.visit(address)
     tab.press(*word)
     for label in buttons:
         tab.run(WRITE_WORDS)
-        click(tab, label)
+        tab.click(label)
     tab.run("document.getAnimations().forEach(it => it.finish())")
 
 
@@ -115,7 +114,7 @@ def try_control(tab, press, index):
 
     # A solved day that's opened again has no Hint until it's cleared.
     tab.wait_for("document.querySelector('.bell') && !document.querySelector('dialog')", name)
-    click(tab, "Clear")
+    tab.click("Clear")
     return name, press_again(tab, press, x, y, start)
 
 
@@ -130,16 +129,15 @@ def try_screen(tab, press, screen):
 
 
 def follow_outside_link(tab, press):
-    address = tab.run("location.origin") + "/?bells=nssjba"
-    tab.run("localStorage.clear(); window.isOld = true")
-    tab.call("Page.navigate", url=address, referrer="http://127.0.0.1:1/letter")
-    tab.wait_for("!window.isOld && document.querySelector('.bell') !== null", "nothing is drawn")
+    tab.run("localStorage.clear()")
+    tab.visit("/?bells=nssjba", referrer="http://127.0.0.1:1/letter")
     start = tab.run("performance.timeOrigin") / 1000
     return "A link in another page", press_again(tab, press, 300, 200, start)
 
 
 def play(tab):
-    hold_clock(tab, "2027-03-01T12:00Z")
+    tab.hold_clock("2027-03-01T12:00Z")
+    tab.visit("/?rack=1")
     faults = []
     for press, width, height in [(by_mouse, 1280, 800), (by_finger, 844, 390)]:
         is_phone = press is by_finger
@@ -154,4 +152,5 @@ def play(tab):
     assert not faults, "\n".join(faults)
 
 
-listen_to_rack(1, play)
+with open_tab() as tab:
+    play(tab)
