@@ -3,7 +3,6 @@ import icons { Icon }
 import router
 import time { Date }
 import ./links
-import ./presses
 import ./rules/daily
 import ./rules/days { Day, Refusal }
 import ./rules/levels { Level }
@@ -14,6 +13,7 @@ import ./today
 import ./views/board { Board }
 import ./views/calendar { Calendar }
 import ./views/dead_end { ClosedDay, DeadEnd }
+import ./views/openers { RackButton, RackLink }
 import ./views/share { Share }
 import ./views/wording
 
@@ -39,9 +39,9 @@ view NotFound() at else { <DeadEnd/> }
 view Resume() {
   task move_on {
     match (saved.progress.level_after(0), today.day) {
-      (some(level), _) => router.replace("/?rack={level.number}")
+      (some(level), _) => router.replace(links.address_of_level(level.number))
       (none, some(day)) => router.replace(links.address_of_day(day))
-      (none, none) => router.replace("/?rack=1")
+      (none, none) => router.replace(links.address_of_level(1))
     }
   }
 }
@@ -50,13 +50,9 @@ view NumberedRack(level: Level) {
   <Board puzzle={level.puzzle} heading="Rack {level.number} · {level.hall.title}">
     view onward() {
       if saved.progress.level_after(level.number) is some(next) {
-        <a
-          class="button primary"
-          href="/?rack={next.number}"
-          on.click={presses.note_opening(event)}
-        >
+        <RackLink class="button primary" to={links.address_of_level(next.number)}>
           "Next rack"<Icon name={icons.arrow_right}/>
-        </a>
+        </RackLink>
       } else {
         <AnotherRack like={level.puzzle} label="All {levels.all.size} solved! Cast another"/>
       }
@@ -107,13 +103,10 @@ view CastRack(code: Str, decoy_flag: Bool, clue: Str) {
 }
 
 view AnotherRack(like: Puzzle, label: Str) {
-  <button
+  <RackButton
     class="primary"
-    on.click={
-      presses.note_opening(event)
-      links.go_to_random_rack(like.rack.hook_count, like.rack.decoy is not none, like)
-    }
+    on.click={links.go_to_random_rack(like.rack.hook_count, like.rack.decoy is not none, like)}
   >
     {label}<Icon name={icons.arrow_right}/>
-  </button>
+  </RackButton>
 }

@@ -1,4 +1,4 @@
-// The addresses of racks that aren't numbered. An address holds all that's needed to set its rack.
+// The addresses of racks. An address holds all that's needed to set its rack.
 import router
 import ./rules/days { Day }
 import ./rules/disguise
@@ -10,13 +10,15 @@ import ./saved
 
 pub const longest_clue = 60
 
+pub fn address_of_level(number: Int) -> Href { "/?rack={number}" }
+
+pub fn address_of_day(day: Day) -> Href { "/?day={days.date_of(day)}" }
+
 // A decoy that the maker chose follows the words after a dash, which their code never has.
 pub fn address_of(answer: Pair, clue: Str, decoy: DecoyChoice) -> Href {
   ending = if decoy is :own(chosen) { "-{disguise.hide_decoy(chosen)}" } else { "" }
   "/?bells={disguise.hide(answer)}{ending}&decoy={decoy != :no_decoy}&clue={clue}"
 }
-
-pub fn address_of_day(day: Day) -> Href { "/?day={days.date_of(day)}" }
 
 // Anyone can edit an address, so its words are checked, and its decoy is checked or searched for
 // afresh.

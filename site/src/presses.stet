@@ -13,7 +13,7 @@ data Press { time_ms: F64, spot: browser.MouseEvent }
 var opening: Press? = none
 var down_since_ms: F64? = none
 
-// Every link or button that opens a rack calls this when it's clicked.
+// This is for the link and the button in views/openers.stet.
 pub fn note_opening(click: PointerEvent) { @opening = press_of(click) }
 
 pub fn note_pointer_down(event: PointerEvent) { @down_since_ms = event.time_stamp }

@@ -2,13 +2,13 @@
 import icons { Icon }
 import time { Date, YearMonth }
 import ../links
-import ../presses
 import ../rules/daily
 import ../rules/days { Day, Weekday }
 import ../rules/diary { Entry }
 import ../rules/puzzle { Puzzle }
 import ../saved
 import ../today
+import ./openers { RackLink }
 import ./panel { Panel }
 import ./wording
 
@@ -32,17 +32,14 @@ pub view Calendar(current: Puzzle, on.close) {
         <div><dt>"Best"</dt><dd class="best">{saved.diary.best_streak()}</dd></div>
       </dl>
       if today.day is some(day) {
-        <a
+        <RackLink
           class="button primary"
-          href={links.address_of_day(day)}
+          to={links.address_of_day(day)}
           autofocus
-          on.click={
-            presses.note_opening(event)
-            on.close()
-          }
+          on.click={on.close()}
         >
           "Today's rack"<Icon name={icons.arrow_right}/>
-        </a>
+        </RackLink>
       } else {
         <p>"The first is on {wording.long_date(1)}."</p>
       }
@@ -100,8 +97,8 @@ view DayLink(day: Day, is_current: Bool, on.choose) {
   live entry = saved.diary.entry(day)
   live pair_count = if @entry.is_solved() { daily.pair_count(day) } else { 0 }
 
-  <a
-    href={links.address_of_day(day)}
+  <RackLink
+    to={links.address_of_day(day)}
     class="day"
     class.today={day == today.number}
     class.on-time={@entry.is_on_time}
@@ -109,10 +106,7 @@ view DayLink(day: Day, is_current: Bool, on.choose) {
     style.--weekday={@date.weekday()}
     aria-label="{wording.long_date(day)}, {describe(@entry, @pair_count)}"
     aria-current={if is_current { "page" }}
-    on.click={
-      presses.note_opening(event)
-      on.choose()
-    }
+    on.click={on.choose()}
   >
     <b>{@date.day}</b>
     if @entry.is_solved() {
@@ -124,7 +118,7 @@ view DayLink(day: Day, is_current: Bool, on.choose) {
       </span>
       <span class="pairs">"{@entry.found.size}/{@pair_count}"</span>
     }
-  </a>
+  </RackLink>
 }
 
 fn describe(entry: Entry, pair_count: Int) -> Text {

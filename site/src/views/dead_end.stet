@@ -1,9 +1,9 @@
 // What shows in place of a rack when the address doesn't name one, or names a day that's closed.
 import ../links
-import ../presses
 import ../rules/days { Refusal }
 import ../today
 import ./bell_art
+import ./openers { RackLink }
 import ./wording
 
 pub view DeadEnd() {
@@ -33,7 +33,7 @@ fn explain(refusal: Refusal) -> Text {
 view BackToRacks() { <WayOut to="/" label="Go to the racks"/> }
 
 view WayOut(to: Href, label: Str) {
-  <a class="button primary" href={to} on.click={presses.note_opening(event)}>{label}</a>
+  <RackLink class="button primary" to={to}>{label}</RackLink>
 }
 
 view NoBells(reason: Str, children: view()) {

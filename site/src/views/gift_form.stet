@@ -3,12 +3,12 @@ import browser
 import icons { Icon }
 import unicode
 import ../links
-import ../presses
 import ../rules/bell
 import ../rules/pair { Pair }
 import ../rules/puzzle { DecoyChoice, Puzzle }
 import ../rules/rack { Rack, Refusal }
 import ../rules/words
+import ./openers { RackLink }
 import ./wording
 
 type Outcome = cast(Rack, DecoyChoice) | refused(Refusal) | decoy_not_two_letters
@@ -111,16 +111,7 @@ view Gift(address: Href, summary: Str, on.leave) {
       <button type="button" class="primary" on.click={copy_link()}>
         <Icon name={icons.link}/>"Copy the link"
       </button>
-      <a
-        class="button"
-        href={address}
-        on.click={
-          presses.note_opening(event)
-          on.leave()
-        }
-      >
-        "Try it"
-      </a>
+      <RackLink class="button" to={address} on.click={on.leave()}>"Try it"</RackLink>
     </div>
   </div>
 }

@@ -6,7 +6,7 @@ h3 small { margin-left: 0.75em; font: 0.8rem var(--font-sans); color: var(--fade
 
 .racks { display: grid; grid-template-columns: repeat(6, 1fr); gap: 8px }
 
-a {
+.level {
   display: grid;
   justify-items: center;
   padding: 7px 2px;
@@ -20,8 +20,8 @@ a {
   color: var(--faded);
 }
 
-a:hover { background: #e0b86a22 }
-a[aria-current] { border-color: var(--gold); box-shadow: 0 0 0 1px var(--gold) }
+.level:hover { background: #e0b86a22 }
+.level[aria-current] { border-color: var(--gold); box-shadow: 0 0 0 1px var(--gold) }
 
 .solved { background: #8f2a1c55 }
 .solved span { color: var(--tone, var(--ivory)) }

@@ -1,10 +1,11 @@
 // Every numbered rack, hall by hall, with how far the player has got.
 import icons { Icon }
-import ../presses
+import ../links
 import ../rules/levels { Hall, Level }
 import ../rules/progress { Standing }
 import ../rules/puzzle { Puzzle }
 import ../saved
+import ./openers { RackLink }
 
 pub view Halls(current: Puzzle, on.choose) {
   live solved_count = levels.all.size - saved.progress.unsolved_levels().size
@@ -17,7 +18,7 @@ pub view Halls(current: Puzzle, on.choose) {
       <h3>{hall.title} <small>{hall.about}</small></h3>
       <div class="racks">
         for level in levels.all if level.hall == hall {
-          <RackLink level={level} is_current={current == level.puzzle} on.choose={on.choose()}/>
+          <LevelLink level={level} is_current={current == level.puzzle} on.choose={on.choose()}/>
         }
       </div>
     </section>
@@ -30,18 +31,16 @@ table describe(standing: Standing) -> Str {
   :solved_unaided => "solved without a hint"
 }
 
-view RackLink(level: Level, is_current: Bool, on.choose) {
+view LevelLink(level: Level, is_current: Bool, on.choose) {
   live standing = saved.progress.standing(level.puzzle)
 
-  <a
-    href="/?rack={level.number}"
+  <RackLink
+    to={links.address_of_level(level.number)}
+    class="level"
     class.solved={@standing != :unsolved}
     aria-label="Rack {level.number}, {describe(@standing)}"
     aria-current={if is_current { "page" }}
-    on.click={
-      presses.note_opening(event)
-      on.choose()
-    }
+    on.click={on.choose()}
   >
     <span class="count">
       {level.number}
@@ -55,5 +54,5 @@ view RackLink(level: Level, is_current: Bool, on.choose) {
       <span>{blanks}</span>
       <span>{blanks}</span>
     }
-  </a>
+  </RackLink>
 }

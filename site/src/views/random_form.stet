@@ -1,8 +1,8 @@
 // Asks what size of rack to draw at random.
 import ../links
-import ../presses
 import ../rules/puzzle { Puzzle }
 import ../rules/words { Length }
+import ./openers { RackButton }
 
 const lengths: List<Length> = [3, 4, 5, 6]
 
@@ -28,7 +28,7 @@ pub view RandomForm(current: Puzzle) {
     </div>
     <div class="row">
       <label><input type="checkbox" checked={edit @is_decoy_ticked}/>"Add a decoy"</label>
-      <button class="primary end" on.click={presses.note_opening(event)}>"Surprise me"</button>
+      <RackButton class="primary end">"Surprise me"</RackButton>
     </div>
   </form>
 }
