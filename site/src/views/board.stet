@@ -49,15 +49,17 @@ pub view Board(puzzle: Puzzle, heading: Str, onward: view()) {
 }
 
 view Buttons(play: game) {
+  fn ask_for_hint(click: PointerEvent) {
+    if presses.finish(click) is some(press) and presses.is_repeat(press) { return }
+    play.give_hint()
+  }
+
   <button disabled={play.row.is_empty()} on.click={play.clear()}>
     <Icon name={icons.rotate_ccw}/>
     "Clear"
   </button>
   if play.solution is none {
-    <button
-      on.pointerdown={presses.note_pointer_down(event)}
-      on.click={if not presses.is_repeat(event) { play.give_hint() }}
-    >
+    <button on.pointerdown={presses.begin(event)} on.click={ask_for_hint(event)}>
       <Icon name={icons.lightbulb}/>"Hint"
     </button>
   } else {
