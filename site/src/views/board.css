@@ -42,7 +42,7 @@ footer .row { justify-content: center }
   .advice { min-height: 2lh }
 
   /* A daily rack has four buttons, which share one line if they go without their icons. */
-  .compact .row > :global(button > svg) { display: none }
+  .daily .row > :global(button > svg) { display: none }
 }
 
 .finds { display: flex; flex-wrap: wrap; gap: 6px; justify-content: center; min-height: 22px; margin: 0; padding: 0; list-style: none }

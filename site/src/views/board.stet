@@ -15,8 +15,7 @@ pub view Board(puzzle: Puzzle, heading: Str, onward: view()) {
   live play = game(puzzle, @bells)
   live keys = keyboard(@play)
 
-  // A daily rack has more below its stage, which has to fit on a phone too.
-  live is_compact = puzzle.source is :daily(_)
+  live is_daily = puzzle.source is :daily(_)
 
   // Only the page's outermost element hears keys when nothing has the focus.
   <div
@@ -32,8 +31,8 @@ pub view Board(puzzle: Puzzle, heading: Str, onward: view()) {
         <p class="heading">{heading}</p>
         <h2>{puzzle.clue}</h2>
       </hgroup>
-      <Stage play={@play} bells={@bells} is_compact={@is_compact}/>
-      <footer class.compact={@is_compact}>
+      <Stage play={@play} bells={@bells} is_daily={@is_daily}/>
+      <footer class.daily={@is_daily}>
         <div role="status">
           <p class="status-line">{wording.status(@play.row)}</p>
           <p class="advice">{wording.advice(@play.row, @play.unfound.size)}</p>

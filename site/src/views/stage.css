@@ -162,28 +162,29 @@
   .stage { --spare-height: calc(100dvh - 450px) }
 }
 
-/* On a phone, a long line of bells would be too small to read, so the mat has two. */
+/* The rules above lay the mat out as a short line. On a phone, `mat_layout` may choose another.
+   The long line has slots for six bells and the mat's margin, and its bells are nearly full size. */
 @container (max-width: 560px) {
-  .crowded { --widest: calc(100cqw / (var(--hooks) + 0.7)); --decoy-room: 1.25 }
-  .crowded .mat { width: calc(var(--slot) * (var(--hooks) + 0.7)); height: calc(var(--slot) * 3.3) }
+  .long-line { --widest: calc(100cqw / max(var(--hooks) + 0.7, 6.2)) }
+  .long-line .mat { height: calc(var(--slot) * 1.7) }
+  .long-line .bell:not(.hung) { top: calc(100% - var(--slot) * 0.3 - var(--width) * 1.42); scale: 0.96 }
+}
 
-  .crowded .bell:not(.hung) {
+/* Two lines make the mat taller and narrower, so only the hooks limit the width of a slot. */
+@container (max-width: 560px) {
+  .two-lines { --widest: calc(100cqw / (var(--hooks) + 0.7)); --decoy-room: 1.25 }
+  .two-lines .mat { width: calc(var(--slot) * (var(--hooks) + 0.7)); height: calc(var(--slot) * 3.3) }
+
+  .two-lines .bell:not(.hung) {
     top: calc(100% - var(--slot) * (1.62 - var(--line) * 1.55) - var(--width) * 1.65);
     left: calc(50% + var(--place-in-line) * var(--slot) * 1.45 - var(--width) / 2);
     scale: 1.1;
   }
 
-  .crowded .bell.left-over {
+  .two-lines .bell.left-over {
     top: calc(100% - var(--slot) * 2.5);
     left: calc(50% + var(--slot) * (var(--hooks) / 2 - 0.85));
   }
-}
-
-/* Where there's no height for that, the mat keeps to one line, and its bells are nearly full size. */
-@container (max-width: 560px) {
-  .compact { --widest: calc(100cqw / max(var(--hooks) + 0.7, 6.2)) }
-  .compact .mat { height: calc(var(--slot) * 1.7) }
-  .compact .bell:not(.hung) { top: calc(100% - var(--slot) * 0.3 - var(--width) * 1.42); scale: 0.96 }
 }
 
 @media (hover: hover) {

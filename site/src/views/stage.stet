@@ -9,14 +9,32 @@ import ./readings { Reading }
 import ./staff { Staff }
 import ./wording
 
-pub view Stage(play: game, bells: chime, is_compact: Bool) {
+// How the loose bells lie on a phone. A wider window always has the short line's layout.
+type MatLayout = short_line | long_line | two_lines
+
+// More bells than this would be too small to read in the short line, which draws them scaled down.
+const most_in_short_line = 4
+
+// The long line draws its bells nearly full size, and stage.css gives it the width for this many.
+const most_in_long_line = 6
+
+fn mat_layout(bell_count: Int, is_daily: Bool) -> MatLayout {
+  if bell_count <= most_in_short_line { return :short_line }
+
+  // A daily rack has more below its stage, which leaves no height for two lines. Only with seven
+  // bells is the whole stage small enough for them.
+  if is_daily and bell_count <= most_in_long_line { :long_line } else { :two_lines }
+}
+
+pub view Stage(play: game, bells: chime, is_daily: Bool) {
   live hand = carry(play)
+  live layout = mat_layout(play.row.rack.bells.size, is_daily)
 
   <div
     class="stage"
     class.solved={play.solution is not none}
-    class.crowded={play.row.rack.bells.size > if is_compact { 6 } else { 4 }}
-    class.compact={is_compact and 4 < play.row.rack.bells.size <= 6}
+    class.long-line={@layout == :long_line}
+    class.two-lines={@layout == :two_lines}
     style.--hooks={play.row.hooks.size}
     style.--bells={play.row.rack.bells.size}
   >

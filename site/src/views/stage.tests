@@ -43,3 +43,10 @@ test "loose bells lie on the mat, and none covers another" {
     }
   }
 }
+
+test "a phone's mat takes two lines from five bells, or on a daily rack from seven" {
+  numbered = [3, 4, 5, 6, 7].map(count => mat_layout(count, false))
+  expect numbered == [:short_line, :short_line, :two_lines, :two_lines, :two_lines]
+  daily = [4, 5, 6, 7].map(count => mat_layout(count, true))
+  expect daily == [:short_line, :long_line, :long_line, :two_lines]
+}
