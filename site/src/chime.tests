@@ -1,11 +1,11 @@
 import test_tabs { BrowserTab, css, open_tab, wait }
-import ./helpers { QuietSpeaker, pitches, readings, solve_by_hints, spell, status, type_word }
+import ./helpers {
+  QuietSpeaker, bell_on_show, both, cat, dog, pitches, press_keys, readings, solve_by_hints, spell,
+  status, type_word,
+}
 import ./rules/levels
 
 with test_tabs, Speaker = QuietSpeaker {}
-
-// In the first rack, the bells' middles and edges are these many semitones above the tonic.
-//   G and T: 0 and 4      A and O: 4 and 7      C and D: 9 and 12
 
 test "a bell sounds its middle when it's hung, and its edge when it's turned" {
   tab = open_tab("/")
@@ -42,10 +42,6 @@ test "the sound stays off, even after a reload, until it's put back on" {
   expect pitches() == [4]
 }
 
-const cat: List<Int> = [9, 4, 0]
-const dog: List<Int> = [12, 7, 4]
-const both: List<Int> = [9, 12, 4, 7, 0, 4]
-
 // Solves the first rack, and returns how many notes were played in doing so.
 fn solve(tab: BrowserTab) -> Int {
   spell(tab, "CAT", "DOG")
@@ -77,12 +73,9 @@ table notes_of(bell_count: Int) -> List<(Int, Int)> {
 // The finale of the bells that are seen to be hanging.
 fn finale_on_show(tab: BrowserTab) -> List<Int> {
   notes = notes_of(tab.count(css(".bell")))
-  var hung = List<(Int, Int)>()
-  for hook in 1..=tab.count(css(".hook")) {
-    for id, both_notes in notes {
-      if tab.count(css("#bell-{id}[aria-label$='hook {hook}']")) == 1 { hung.push(both_notes) }
-    }
-  }
+  hung = List.filled_by(tab.count(css(".hook")), hook => {
+    notes[bell_on_show(tab, hook) else panic("a hook is empty")]
+  })
 
   hung.map(it => it.0) + hung.map(it => it.1) + hung.flat_map(it => [it.0, it.1])
 }
@@ -122,7 +115,7 @@ test "every pair gets its finale, even one that was found before, whichever move
   tab = open_tab("/?rack=4")
   for keys in ["w a r m", "c o l d", "c a l d up", "w o r d", "w a m r left"] {
     if not tab.is_disabled("Clear") { tab.click("Clear") }
-    for key in keys.words() { tab.press(key) }
+    press_keys(tab, keys)
     expect listen(tab) == finale_on_show(tab)
   }
 }

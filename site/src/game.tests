@@ -1,5 +1,5 @@
 import test_tabs { css, open_tab, wait }
-import ./helpers { QuietSpeaker, advice, pitches, readings, spell, status, type_word }
+import ./helpers { QuietSpeaker, advice, pitches, press_keys, readings, spell, status, type_word }
 import ./sound/speaker { Speaker }
 
 with test_tabs, Speaker = QuietSpeaker {}
@@ -132,6 +132,6 @@ test "hints still help on a rack whose pairs have all been found" {
 test "a hook that a hint has filled is no longer chosen when it's free again" {
   tab = open_tab("/")
   tab.click("Use hook 2 next")
-  for key in "? ? backspace backspace c a t".words() { tab.press(key) }
+  press_keys(tab, "? ? backspace backspace c a t")
   expect readings(tab) == "CAT DOG"
 }

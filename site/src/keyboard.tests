@@ -1,5 +1,5 @@
 import test_tabs { BrowserTab, css, open_tab, role, wait }
-import ./helpers { QuietSpeaker, pitches, readings, status }
+import ./helpers { QuietSpeaker, both, cat, dog, pitches, press_keys, readings, status, type_word }
 import ./links
 import ./rules/levels
 import ./rules/pair { Pair }
@@ -9,7 +9,7 @@ with test_tabs, Speaker = QuietSpeaker {}
 
 // Presses each key in turn, and returns the readings.
 fn after(tab: BrowserTab, keys: Str) -> Text {
-  for key in keys.words() { tab.press(key) }
+  press_keys(tab, keys)
   readings(tab)
 }
 
@@ -101,7 +101,7 @@ test "either clued word rings the clue's pair on every numbered rack, and wins i
     answer = level.puzzle.rack.answer
     Pair { middle, edge } = if is_turned { answer.turned() } else { answer }
     tab.visit("/?rack={level.number}")
-    for letter in middle.chars { tab.press("{letter}") }
+    type_word(tab, middle)
     expect readings(tab) == "{middle} {edge}".upper_ascii()
   }
 
@@ -146,7 +146,7 @@ test "Enter and Space after a typed word leave it and its tune alone, and Up sti
   tab = open_tab("/?rack=1")
   expect after(tab, "c a t enter space") == "CAT DOG"
   wait(1m)
-  expect pitches()[3..] == [9, 4, 0, 12, 7, 4, 9, 12, 4, 7, 0, 4]
+  expect pitches()[3..] == cat + dog + both
   expect after(tab, "up") == "CAG DOT"
 }
 

@@ -1,6 +1,8 @@
 import json
 import test_tabs { BrowserTab, css, open_tab, role }
-import ./helpers { QuietSpeaker, loose_bells, readings, solve_by_hints, spell, status, type_word }
+import ./helpers {
+  QuietSpeaker, link_with_jm, loose_bells, readings, solve_by_hints, spell, status, type_word,
+}
 import ./rules/levels
 import ./rules/progress { Progress }
 import ./sound/speaker { Speaker }
@@ -116,9 +118,8 @@ test "the foundry deals the last rack that's unsolved, and then any but that one
   expect tab.is_visible("From the foundry") and tab.count(css(".hook")) == 3
 }
 
-// BREAD and HONEY, with the page's decoy and with two that were chosen.
+// BREAD and HONEY, with the page's decoy and with a chosen one that has one letter twice.
 const old_link = "/?bells=mjdgqbpvtu&decoy=true&clue=Tea"
-const link_with_jm = "/?bells=mjdgqbpvtu-ue&decoy=true&clue="
 const link_with_ss = "/?bells=mjdgqbpvtu-dk&decoy=true&clue="
 
 // Links that people have shared depend on this.

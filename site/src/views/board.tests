@@ -1,7 +1,7 @@
 // Plays random moves on the page and on a plain model of it, and compares all that's shown.
 import random
 import test_tabs { BrowserTab, css, open_tab }
-import ../helpers { QuietSpeaker, readings, status }
+import ../helpers { QuietSpeaker, bell_on_show, press_keys, readings, status }
 import ../rules/words
 import ../sound/speaker { Speaker }
 
@@ -80,9 +80,7 @@ fn click(tab: BrowserTab, edit model: Model, label: Str) {
 }
 
 fn tap(tab: BrowserTab, edit model: Model, id: Int) {
-  if model.typed_focus == id {
-    for key in ["tab", "shift+tab"] { tab.press(key) }
-  }
+  if model.typed_focus == id { press_keys(tab, "tab shift+tab") }
 
   model.typed_focus = none
   tab.press_in(css("#bell-{id}"), "enter")
@@ -189,14 +187,6 @@ fn letters(tab: BrowserTab, zone: Str) -> List<Text> { tab.texts(css(".bell .let
 fn faces_on_show(tab: BrowserTab) -> List<Text> {
   (middles, edges) = (letters(tab, "middle"), letters(tab, "edge"))
   List.filled_by(middles.size, id => middles[id] + edges[id])
-}
-
-fn bell_on_show(tab: BrowserTab, hook: Int) -> Int? {
-  for id in 0..tab.count(css(".bell")) {
-    if tab.count(css("#bell-{id}[aria-label$='hook {hook + 1}']")) == 1 { return id }
-  }
-
-  none
 }
 
 fn expect_to_show(tab: BrowserTab, model: Model) {

@@ -1,6 +1,8 @@
 import json
 import test_tabs { BrowserTab, css, open_tab, role, wait }
-import ../helpers { QuietSpeaker, clock_at, readings, solve_by_hints, status, type_word }
+import ../helpers {
+  QuietSpeaker, clock_at, press_keys, readings, solve_by_hints, status, type_word,
+}
 import ../rules/diary { Diary }
 import ../sound/speaker { Speaker }
 
@@ -153,10 +155,10 @@ test "the keyboard alone works the calendar, and letters hang no bell while it's
   expect not tab.overflows_horizontally(css("html"))
   tab.press_in("Daily", "enter")
   expect tab.is_focused("Today's rack")
-  for key in "g tab enter g enter g enter g tab g tab g".words() { tab.press(key) }
+  press_keys(tab, "g tab enter g enter g enter g tab g tab g")
   expect readings(tab) == "···· ····" and tab.is_focused("Monday 4 January 2027, unsolved")
   tab.press("escape")
   expect tab.is_focused("Daily")
-  for key in "enter tab enter tab tab tab enter".words() { tab.press(key) }
+  press_keys(tab, "enter tab enter tab tab tab enter")
   expect tab.address() == "/?day=2027-02-02"
 }

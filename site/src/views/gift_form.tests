@@ -1,5 +1,8 @@
 import test_tabs { BrowserTab, css, open_tab, role }
-import ../helpers { QuietSpeaker, loose_bells, readings, solve_by_hints, spell, status, type_word }
+import ../helpers {
+  QuietSpeaker, expect_apart_in_order, link_with_jm, loose_bells, readings, solve_by_hints, spell,
+  status, type_word,
+}
 import ../sound/speaker { Speaker }
 
 with test_tabs, Speaker = QuietSpeaker {}
@@ -15,6 +18,12 @@ fn ask_for(middle: Str, edge: Str) -> BrowserTab {
   tab
 }
 
+fn address_in(tab: BrowserTab) -> Text {
+  "/?" + (tab.value("Link").cut('?').1 else panic("the link has no query"))
+}
+
+fn complaints(tab: BrowserTab) -> List<Text> { tab.texts(css("dialog [role=alert]")) }
+
 test "a friend who opens the link gets the bells, the clue and a decoy" {
   tab = ask_for(" Salt", "LIME ")
   tab.type("Clue (optional)", "Rim & wedge? 100% #1")
@@ -25,7 +34,7 @@ test "a friend who opens the link gets the bells, the clue and a decoy" {
   expect tab.copied() == link and not link.contains("salt") and not link.contains("lime")
   expect readings(tab) == "··· ···"
 
-  friend = open_tab("/?" + (link.cut('?').1 else ""), browser: "friend")
+  friend = open_tab(address_in(tab), browser: "friend")
   expect friend.texts(css("h2")) == ["Rim & wedge? 100% #1"] and friend.count(css(".bell")) == 5
   spell(friend, "SALT", "LIME")
   expect status(friend) == "SALT and LIME ring true."
@@ -41,7 +50,7 @@ test "words that can't be cast are explained, and get no link" {
     ("café", "bell", "Use only the letters A to Z."),
   )
   tab = ask_for(middle, edge)
-  expect tab.texts(css("dialog [role=alert]")) == [reason] and not tab.is_visible("Copy the link")
+  expect complaints(tab) == [reason] and not tab.is_visible("Copy the link")
 }
 
 test "the link follows the words, and no longer claims to have been copied" {
@@ -144,14 +153,6 @@ fn ask_for_decoy(letters: Str, middle: Str = "BREAD", edge: Str = "HONEY") -> Br
   tab
 }
 
-fn address_in(tab: BrowserTab) -> Text {
-  "/?" + (tab.value("Link").cut('?').1 else panic("the link has no query"))
-}
-
-fn complaints(tab: BrowserTab) -> List<Text> { tab.texts(css("dialog [role=alert]")) }
-
-const address_with_jm = "/?bells=mjdgqbpvtu-ue&decoy=true&clue="
-
 test "a friend gets the decoy that was chosen, which is only tagged once the rack is solved" {
   tab = ask_for_decoy("JM")
   expect tab.texts(css(".gift p")) == ["These bells ring 1 pair of words."]
@@ -167,7 +168,7 @@ test "a friend gets the decoy that was chosen, which is only tagged once the rac
 }
 
 test "capitals, spaces and the order of the decoy's letters make no difference" {
-  expect address_in(ask_for_decoy(each("JM", "mj", " J m ", "M\u{a0}j\u{3000}"))) == address_with_jm
+  expect address_in(ask_for_decoy(each("JM", "mj", " J m ", "M\u{a0}j\u{3000}"))) == link_with_jm
 }
 
 test "a decoy may have one letter twice, and takes the place of the last one that was tried" {
@@ -176,7 +177,7 @@ test "a decoy may have one letter twice, and takes the place of the last one tha
   type_word(tab, "j")
   tab.click("Foundry")
   tab.type(decoy_field, "SS")
-  expect address_in(tab) != address_with_jm
+  expect address_in(tab) != link_with_jm
   tab.click("Try it")
   expect loose_bells(tab).sorted() == ["AE", "BH", "DY", "EN", "OR", "SS"]
 }
@@ -224,7 +225,7 @@ test "the decoy's letters are ignored while the box is unticked, and are kept" {
   for button in ["Close", "Foundry", "Slip in a decoy"] { tab.click(button) }
   expect tab.value(decoy_field) == "J"
   tab.type(decoy_field, "JM")
-  expect address_in(tab) == address_with_jm
+  expect address_in(tab) == link_with_jm
   tab.click("Slip in a decoy")
   expect address_in(tab) == "/?bells=mjdgqbpvtu&decoy=false&clue="
 }
@@ -252,12 +253,6 @@ test "the form fits a phone, with a chosen decoy and its link" {
   }
 
   boxes = tab.bounding_boxes(css("dialog :is(label, button, a, .gift > *:not(.row))"))
-  for index, box in boxes {
-    expect 0.0 <= box.x and box.x + box.width <= 360.0
-    for other in boxes[..index] {
-      expect other.x + other.width <= box.x + 1.0
-        or box.x + box.width <= other.x + 1.0
-        or other.y + other.height <= box.y
-    }
-  }
+  for box in boxes { expect 0.0 <= box.x and box.x + box.width <= 360.0 }
+  expect_apart_in_order(boxes)
 }

@@ -1,6 +1,8 @@
 import json
 import test_tabs { BrowserTab, css, open_blank_tab, open_tab, wait }
-import ../helpers { QuietSpeaker, clock_at, readings, solve_by_hints, type_word }
+import ../helpers {
+  QuietSpeaker, clock_at, expect_apart_in_order, readings, solve_by_hints, type_word,
+}
 import ../rules/diary { Diary }
 import ../sound/speaker { Speaker }
 
@@ -90,12 +92,12 @@ test "hints that lead on from a day's first pair to its second aren't counted" {
 // Each match is wholly on the screen, and none covers another.
 fn expect_to_fit(tab: BrowserTab, selector: Str) {
   boxes = tab.bounding_boxes(css(selector))
-  for index, box in boxes {
+  for box in boxes {
     expect 0.0 <= box.x and box.x + box.width <= 360.0
     expect 0.0 <= box.y and box.y + box.height <= 740.0
-    expect not boxes[..index].any(other => other.overlaps(box))
   }
 
+  expect_apart_in_order(boxes)
   expect not tab.overflows_horizontally(css("html, main, dialog, .day"))
 }
 

@@ -1,5 +1,5 @@
 import test_tabs { BoundingBox, css, open_tab, wait }
-import ../helpers { spell }
+import ../helpers { expect_apart_in_order, spell }
 
 with test_tabs
 
@@ -34,13 +34,12 @@ test "loose bells lie on the mat, and none covers another" {
     tab.resize(width, 800)
     wait(1s)
     (mat, bells) = (tab.bounding_box(css(".mat")), tab.bounding_boxes(css(".bell")))
-    for index, bell in bells {
+    for bell in bells {
       expect mat.x <= bell.x and bell.x + bell.width <= mat.x + mat.width
       expect mat.y <= bell.y and bell.y + bell.height <= mat.y + mat.height
-      for other in bells[..index] {
-        expect other.x + other.width <= bell.x or other.y + other.height <= bell.y + 2.0
-      }
     }
+
+    expect_apart_in_order(bells)
   }
 }
 
