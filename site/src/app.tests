@@ -1,4 +1,4 @@
-import test_tabs { css, open_tab }
+import test_tabs { css, open_tab, wait }
 import ./helpers { QuietSpeaker, advice, readings, spell, status }
 import ./sound/speaker { Speaker }
 
@@ -21,6 +21,15 @@ test "a tap hangs a bell, and another swaps its letters, on the bell and in the 
   tab.click("Turn C and D on hook 1")
   expect readings(tab) == "D·· C··" and tab.texts(css(".hung .letter.at-middle")) == ["D"]
   expect tab.texts(css(".hung .letter.at-edge")) == ["C"]
+}
+
+test "the README's first rack is solved as it says" {
+  tab = open_tab("/?rack=1")
+  for bell in ["C and D", "A and O", "G and T"] { tab.click("Hang {bell}") }
+  expect readings(tab) == "CAG DOT"
+  wait(1s)
+  tab.click("Turn G and T on hook 3")
+  expect status(tab) == "CAT and DOG ring true." and tab.is_visible("Next rack")
 }
 
 test "a bell goes to the hook that was chosen, and the one after it to the first that's free" {
